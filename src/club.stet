@@ -1,0 +1,39 @@
+// The club's members, and how a connection shows that it belongs to one of them.
+import net
+import settings
+import server/auth_throttle
+import server/config
+
+const max_name_size = 40
+
+// A name is sent as one word of a line, and ends up on other children's screens.
+pub type Name = Text where is_name(it)
+
+fn is_name(text: Str) -> Bool {
+  1 <= text.size <= max_name_size
+    and text.chars.all(c => not (c.is_space() or c.is_unsafe_to_print()))
+}
+
+pub type Club { tokens: config.Tokens }
+
+pub fn from_env() -> Club {
+  tokens = config.tokens_from_env("TOKENS")
+  if not tokens.names().all(name => is_name(name)) {
+    fail settings.invalid("TOKENS", "each name has to be one word of up to {max_name_size} bytes")
+  }
+
+  Club { tokens }
+}
+
+// A child who has given their token. Only `sign_in` makes one.
+pub check Child { pub name: Name }
+
+pub type SignInError = wrong_token | try_later
+
+pub fn Club.sign_in(self, socket: net.Conn, token: Str) -> Child {
+  match auth_throttle.verify_token_text(socket, token, @tokens) {
+    :valid(name) => Child { name: Name.of(name) else panic("names are checked at startup") }
+    :invalid => fail SignInError.wrong_token
+    :try_later => fail SignInError.try_later
+  }
+}

@@ -1,0 +1,41 @@
+// turtle --listen HOST:PORT
+//
+// Serves one long turtle drawing, in which each child owns a stretch. TOKENS lists the children as
+// name:token pairs, and DATA names the folder that their programs are saved in.
+
+import cli
+import net
+import system
+import tasks
+import server/listener
+import server/saved_state
+import ./club { Club }
+import ./state { database }
+import ./talk
+
+data Options is cli.Cli {
+  listen: net.Address,  // where clients connect
+}
+
+fn run_listener(address: net.Address, members: Club) {
+  has_listened = listener.serve(
+    address.host,
+    address.port,
+    talk.options,
+    port => Console.line("listening on {address.line_with_port(port)}"),
+    connection => talk.handle_connection(edit connection, members),
+    talk.send_goodbye,
+  )
+  if not has_listened { tasks.quit(1) }
+}
+
+// The exit code is 2 for a bad setting, 3 if the data is in use, 4 if it's damaged, and 1 for any
+// other failure.
+fn main() {
+  system.private_file_modes()  // so that this machine's other users can't read what it saves
+  options = cli.read<Options>("turtle")
+  members = club.from_env()
+  with saved_state.Store = database.open() {
+    database.upkeep().run(() => run_listener(options.listen, members))
+  }
+}

@@ -1,0 +1,91 @@
+// Handles one connection: it signs a child in, and then answers each of their requests.
+import net
+import server/listener
+import server/rules
+import ./club { Child, Club, Name }
+import ./state { database }
+
+const max_hello_size = 1_024
+const max_line_size = 4_096
+
+pub const options: listener.Options = listener.Options {
+  idle_timeout: 2m,  // This only applies until the client signs in.
+  request_read_timeout: 2m,
+  shutdown_timeout: 4s,
+  files_per_connection: 0,
+}
+
+pub fn handle_connection(edit connection: listener.Connection, members: Club) {
+  connection.mark_idle()  // A shutdown doesn't wait for a connection that is between requests.
+  hello = connection.read_line(max_hello_size).utf8_lossy()
+
+  // Any other first line closes the connection, since the client may be speaking another protocol.
+  ["hello", token] = hello.words().list()
+    else return connection.send("error hello begin with hello and your token\n")
+
+  child = members.sign_in(connection.socket, token) catch reason {
+    return connection.send(match reason {
+      :wrong_token => "error token that isn't anyone's token\n"
+      :try_later => "error busy too many wrong tokens, so try again later\n"
+    })
+  }
+
+  connection.send("ok {child.name}\n")
+  serve_child(edit connection, child)
+}
+
+type Request = draw(source: Text) | show(name: Text?) | bye
+
+fn parse_request(line: Str) -> Request? {
+  (verb, rest) = line.trim().cut(' ')
+  match (verb, rest) {
+    ("draw", _) => :draw((rest else "").trim())
+    ("show", _) => :show(rest.map(name => name.trim()))
+    ("bye", none) => :bye
+    else => none
+  }
+}
+
+fn serve_child(edit connection: listener.Connection, child: Child) {
+  connection.idle_timeout = forever  // A child may think for long. TCP keepalive drops a dead peer.
+  loop {
+    connection.mark_idle()
+    line = connection.read_line(max_line_size).utf8_lossy()
+    reply: Text = match parse_request(line) {
+      some(:draw(source)) => draw(child, source)
+      some(:show(name)) => show(name else child.name)
+      some(:bye) => return connection.send("ok\n")
+      none => "error request expected draw, show or bye"
+    }
+
+    connection.send("{reply}\n")
+  }
+}
+
+// Returns the reply, which is only `ok` once the program is on disk.
+fn draw(child: Child, source: Str) -> Text {
+  database.change(rules.no_caller(), (state, _) => state.draw(child, source)) catch e {
+    Log.line("can't save a program: {e}")
+    if e.had_no_effect() {
+      return "error unsaved that couldn't be saved, so send it again"
+    }
+
+    return "error unsure that may not have been saved, so send it again"
+  }
+
+  "ok"
+}
+
+fn show(name: Str) -> Text {
+  missing = "error missing nobody of that name has a stretch"
+  source = database.state().source_of(Name.of(name) else return missing) else return missing
+  "ok {source}".trim_end()
+}
+
+// The listener calls this whenever a connection ends, unless handle_connection returned normally.
+pub fn send_goodbye(socket: net.Conn, reason: listener.EndReason) {
+  match reason {
+    :full => _ = Net.write(socket, "error busy the server has too many connections\n")
+    :draining | :idle | :too_long | :stopped(_) | :closed | :aborted => {}
+  }
+}
