@@ -1,0 +1,60 @@
+// Where a pen goes. It's all whole numbers, so a path's points come out the same for the server and
+// for every mirror, however many edits have moved it.
+
+// A position is counted in millionths of a step. x grows to the right, and y upward.
+pub const units_per_step = 1_000_000
+pub data Point { x: Int, y: Int }
+
+// Degrees clockwise from straight up.
+pub type Heading = Int where 0 <= it < 360
+pub data Pose { point: Point, heading: Heading }
+
+// Where the first stretch begins.
+pub const home = Pose { point: Point { x: 0, y: 0 }, heading: 0 }
+
+// A distance in steps, which is negative for going backward. The limit is the page's diagonal.
+pub const max_length = 1_000
+pub type Length = Int where -max_length <= it <= max_length
+
+// A path is a shape with no place of its own. Its headings count from the one that it starts with,
+// and `turn` is the one that it ends with.
+pub data Stroke { heading: Heading, length: Length }
+pub data Path { strokes: List<Stroke> = [], turn: Heading = 0 }
+
+// This is the only rounding there is. README.md gives mirrors the same rule.
+const sines: List<Int> = List.filled_by(360, degrees => {
+  (F64(degrees).to_radians().sin() * F64(units_per_step)).round().to_int()
+    else panic("a sine is finite")
+})
+
+pub fn turned(heading: Heading, degrees: Int) -> Heading {
+  claim result == (heading + degrees).floor_mod(360)
+
+  (heading + degrees.floor_mod(360)) % 360
+}
+
+// Returns where a stroke ends, in a path that starts out facing `facing`.
+fn Stroke.end_from(self, from: Point, facing: Heading) -> Point {
+  heading = turned(facing, @heading)
+  Point { x: from.x + @length * sines[heading], y: from.y + @length * sines[turned(heading, 90)] }
+}
+
+// A path that's been put somewhere. Its line joins the points in order.
+pub data Line { points: List<Point>, end: Pose }
+
+pub fn Path.line_from(self, start: Pose) -> Line {
+  // **No gaps.** The line runs from the start, by one stroke at a time, to the end.
+  claim result.points.size == @strokes.size + 1
+  claim result.points[0] == start.point and result.points[@strokes.size] == result.end.point
+  claim every i in 0..@strokes.size {
+    result.points[i + 1] == @strokes[i].end_from(result.points[i], start.heading)
+  }
+
+  claim result.end.heading == (start.heading + @turn).floor_mod(360)
+
+  var points: List<Point> = [start.point]
+  for i, stroke in @strokes { points.push(stroke.end_from(points[i], start.heading)) }
+
+  end = Pose { point: points[@strokes.size], heading: turned(start.heading, @turn) }
+  Line { points, end }
+}
