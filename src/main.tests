@@ -37,6 +37,20 @@ test "a child's program replaces their own, and anyone in the club can read it" 
   })
 }
 
+test "a broken or overlong program leaves the last working one in place" {
+  with_server(() => {
+    arrive(["ann"])
+    expect send("ann", "draw forward 10") == "ok"
+    expect send("ann", "draw forward 20 trun 5")
+      == "error broken at column 12: expected forward, turn or repeat"
+    expect send("ann", "draw repeat 9999 [turn 1]")
+      == "error overlong a program can run 5000 commands"
+    expect send("ann", "draw " + "turn 1 ".repeat(each(572, 9_000)))
+      == "error overlong a program can have 4000 bytes"
+    expect send("ann", "show") == "ok forward 10"
+  })
+}
+
 test "nothing runs without a right token" {
   with_server(() => {
     for (hello, error) in [

@@ -2,6 +2,7 @@
 import server/saved_state
 import server/store
 import ./club { Child, Name }
+import ./program
 
 data SavedProgram { source: Text }
 
@@ -17,12 +18,16 @@ pub State is saved_state.Stored {
 
 pub fn State.source_of(self, name: Name) -> Text? { @programs.get(name)?.source }
 
-// Replaces the child's own program.
+// Replaces the child's own program, unless the new one is broken or overlong.
 pub fn State.draw(edit self, child: Child, source: Str) {
   // **Own commands.** No other child's saved program changes.
   claim every other: Name {
     other == child.name or @programs.row(other) == (old @programs).row(other)
   }
 
-  @programs.put(child.name, SavedProgram { source })
+  // **Last working stretch.** A program that's refused changes nothing.
+  claim if fails { identical(self, old self) }
+
+  working = program.compile(source)
+  @programs.put(child.name, SavedProgram { source: working.source })
 }

@@ -1,12 +1,14 @@
 // Handles one connection: it signs a child in, and then answers each of their requests.
+import error
 import net
 import server/listener
 import server/rules
 import ./club { Child, Club, Name }
+import ./program { Fault }
 import ./state { database }
 
 const max_hello_size = 1_024
-const max_line_size = 4_096
+const max_line_size = program.max_source_size + 96  // with room for the word before a program
 
 pub const options: listener.Options = listener.Options {
   idle_timeout: 2m,  // This only applies until the client signs in.
@@ -50,8 +52,13 @@ fn serve_child(edit connection: listener.Connection, child: Child) {
   connection.idle_timeout = forever  // A child may think for long. TCP keepalive drops a dead peer.
   loop {
     connection.mark_idle()
-    line = connection.read_line(max_line_size).utf8_lossy()
-    reply: Text = match parse_request(line) {
+    line = connection.read_line(max_line_size) catch :too_long {
+      connection.skip_line()
+      connection.send("error {Fault.too_much_text}\n")
+      continue
+    }
+
+    reply: Text = match parse_request(line.utf8_lossy()) {
       some(:draw(source)) => draw(child, source)
       some(:show(name)) => show(name else child.name)
       some(:bye) => return connection.send("ok\n")
@@ -65,15 +72,22 @@ fn serve_child(edit connection: listener.Connection, child: Child) {
 // Returns the reply, which is only `ok` once the program is on disk.
 fn draw(child: Child, source: Str) -> Text {
   database.change(rules.no_caller(), (state, _) => state.draw(child, source)) catch e {
-    Log.line("can't save a program: {e}")
-    if e.had_no_effect() {
-      return "error unsaved that couldn't be saved, so send it again"
+    return match e {
+      Fault(fault) => "error {fault}"
+      error.Error(failure) => report_failed_save(failure)
     }
-
-    return "error unsure that may not have been saved, so send it again"
   }
 
   "ok"
+}
+
+fn report_failed_save(failure: error.Error) -> Text {
+  Log.line("can't save a program: {failure}")
+  if failure.had_no_effect() {
+    return "error unsaved that couldn't be saved, so send it again"
+  }
+
+  "error unsure that may not have been saved, so send it again"
 }
 
 fn show(name: Str) -> Text {

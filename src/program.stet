@@ -1,0 +1,126 @@
+// A child's commands: reading them, and running them to get a path.
+import scan
+import ./pen { Length, Path, Stroke }
+
+pub const max_source_size = 4_000
+
+// Each forward and each turn that's run counts as one command, and so does each time round a
+// repeat.
+pub const max_commands = 5_000
+
+// Why a program can't be used. A column is counted in characters, from 1.
+pub type Fault = broken(column: Int, problem: Text) | too_much_text | too_many_commands
+
+pub Fault is Shown {
+  fn text(self) -> Text {
+    match self {
+      :broken(column, problem) => "broken at column {column}: {problem}"
+      :too_much_text => "overlong a program can have {max_source_size} bytes"
+      :too_many_commands => "overlong a program can run {max_commands} commands"
+    }
+  }
+}
+
+// A working program. Only `compile` makes one.
+pub type Program { pub readonly source: Text, pub readonly path: Frozen<Path> }
+
+pub fn compile(source: Str) -> Program fails Fault {
+  claim if succeeds { result.source == source and source.size <= max_source_size }
+
+  if source.size > max_source_size { fail Fault.too_much_text }
+  var input = scan.new(source)
+  commands = read_commands(edit input)
+  if not input.is_at_end() { fail broken_here(input, "this ] has no [") }
+
+  var turtle = Turtle {}
+  turtle.run(commands)
+  Program { source, path: Frozen.of(take turtle.path) }
+}
+
+// ## Reading
+
+type Command = forward(Length) | turn(degrees: Int) | repeat(times: Int, body: List<Command>)
+
+// A word runs up to a space or a bracket. Other children are shown the source, so any other blank
+// or control character has to end up in a word, where it's refused.
+const spaces = ascii_set(" \t")
+const word_ends = ascii_set(" \t[]")
+
+// Reads up to a ] or the end. The size of the source limits how deep this goes.
+fn read_commands(edit input: scan.Scanner) -> List<Command> fails Fault {
+  var commands = List<Command>()
+  loop {
+    input.skip_while(spaces)
+    if input.is_at_end() or input.peek() == ']' { return commands }
+    commands.push(read_command(edit input))
+  }
+}
+
+fn read_command(edit input: scan.Scanner) -> Command fails Fault {
+  at_word = copy input
+  match input.eat_until_one_of(word_ends).lower_ascii() {
+    "forward" => {
+      problem = "forward needs a whole number from -{pen.max_length} to {pen.max_length}"
+      :forward(read_number(edit input, problem, n => Length.of(n)))
+    }
+    "turn" => :turn(read_number(edit input, "turn needs a whole number of degrees", n => n))
+    "repeat" => {
+      problem = "repeat needs a whole number that's 0 or more"
+      times = read_number(edit input, problem, n => if n >= 0 { n } else { none })
+      :repeat(times, read_body(edit input))
+    }
+    else => fail broken_here(at_word, "expected forward, turn or repeat")
+  }
+}
+
+fn read_number<T: Owned>(edit input: scan.Scanner, problem: Str, accept: fn(Int) -> T?) -> T
+    fails Fault {
+  input.skip_while(spaces)
+  at_word = copy input
+  number = input.eat_until_one_of(word_ends).to_int() else fail broken_here(at_word, problem)
+  accept(number) else fail broken_here(at_word, problem)
+}
+
+fn read_body(edit input: scan.Scanner) -> List<Command> fails Fault {
+  input.skip_while(spaces)
+  at_bracket = copy input
+  if not input.eat("[") {
+    fail broken_here(input, "repeat needs its commands between [ and ]")
+  }
+
+  body = read_commands(edit input)
+  if not input.eat("]") { fail broken_here(at_bracket, "this [ has no ]") }
+  body
+}
+
+fn broken_here(input: scan.Scanner, problem: Str) -> Fault {
+  :broken(input.text_since(0).char_count() + 1, problem)
+}
+
+// ## Running
+
+type Turtle { path: Path = Path {}, commands_run: Size = 0 }
+
+fn Turtle.run(edit self, commands: [Command]) fails Fault {
+  for command in commands {
+    match command {
+      :forward(length) => {
+        @count_command()
+        @path.strokes.push(Stroke { heading: @path.turn, length })
+      }
+      :turn(degrees) => {
+        @count_command()
+        @path.turn = pen.turned(@path.turn, degrees)
+      }
+      :repeat(times, body) => for _ in 0..times {
+        @count_command()
+        @run(body)
+      }
+    }
+  }
+}
+
+fn Turtle.count_command(edit self) {
+  if @commands_run >= max_commands { fail Fault.too_many_commands }
+  @commands_run += 1
+}

@@ -1,0 +1,77 @@
+// Returns each stroke's heading and length, and then the last heading. Or else it returns the
+// fault.
+fn outcome(source: Str) -> Text {
+  path = (compile(source) catch fault { return "{fault}" }).path
+  (path.strokes.map(stroke => "{stroke.heading}:{stroke.length}") + ["{path.turn}"]).join(" ")
+}
+
+expect outcome("") == "0"
+expect outcome("forward 10 turn 90 forward -1000 turn -135") == "0:10 90:-1000 315"
+expect outcome("Turn 725\tFORWARD 1000") == "5:1000 5"
+expect outcome("repeat 3 [forward 5 turn 120]") == "0:5 120:5 240:5 0"
+
+expect outcome("repeat 2[repeat 2[forward 1 turn 10]turn 5]forward 2")
+  == "0:1 10:1 25:1 35:1 50:2 50"
+
+expect outcome("repeat 0 [ repeat 999999 [ forward 1 ] ] turn 1") == "1"
+
+test "a broken program is told where and why" {
+  forward = "forward needs a whole number from -1000 to 1000"
+  for (source, column, problem) in [
+    ("forward 1 foward 2", 11, "expected forward, turn or repeat"),
+    ("forward10", 1, "expected forward, turn or repeat"),
+    ("[ turn 1 ]", 1, "expected forward, turn or repeat"),
+    ("turn 1 \rturn 2", 8, "expected forward, turn or repeat"),
+    ("forward", 8, forward[..]),
+    ("forward 1.5", 9, forward[..]),
+    ("forward 1001", 9, forward[..]),
+    ("forward -1001", 9, forward[..]),
+    ("turn 99999999999999999999", 6, "turn needs a whole number of degrees"),
+    ("repeat -1 []", 8, "repeat needs a whole number that's 0 or more"),
+    ("repeat 2 turn 1", 10, "repeat needs its commands between [ and ]"),
+    ("repeat 2 [ repeat 3 [ turn 1 ]", 10, "this [ has no ]"),
+    ("turn 1 ] turn 2", 8, "this ] has no ["),
+  ] {
+    expect outcome(source) == "broken at column {column}: {problem}"
+  }
+}
+
+test "a program can be as long as the limits, and no longer" {
+  expect outcome("turn 1".pad_end(4_000)) == "1"
+  expect compile("turn 1".pad_end(4_001)) fails :too_much_text
+  expect compile("repeat 2500 [forward 1]").path.strokes.size == 2_500
+  expect compile("repeat 2500 [forward 1] turn 1") fails :too_many_commands
+}
+
+test "a repeat of nothing can't keep the server busy" {
+  expect compile("repeat 9223372036854775807 []") fails :too_many_commands
+  expect compile("repeat 999 [repeat 999 [repeat 999 [repeat 0 []]]]") fails :too_many_commands
+}
+
+test "repeats can nest as deep as the text allows" {
+  expect outcome("repeat 1[".repeat(399) + "turn 7" + "]".repeat(399)) == "7"
+  expect compile("repeat 1[".repeat(444)) fails :broken(_, "this [ has no ]")
+}
+
+type Move = forward(Length) | turn(i16)
+
+fn source_of(moves: [Move]) -> Text {
+  words = moves.first_items(12).map(move => match move {
+    :forward(length) => "forward {length} "
+    :turn(degrees) => "turn {degrees} "
+  })
+
+  words.join("")
+}
+
+test "a repeat is the same as writing it out" (before: [Move], body: [Move], after: [Move]) {
+  times = each(0..5)
+  (head, middle, tail) = (source_of(before), source_of(body), source_of(after))
+  expect compile("{head}repeat {times} [{middle}]{tail}").path
+    == compile(head + middle.repeat(times) + tail).path
+}
+
+test "a working program has nothing that could upset a terminal" (gap: Text) {
+  working = compile("turn 1{gap}turn 2") catch _ { return }
+  expect working.source.bytes.all(byte => byte is ' '..='~' | '\t')
+}
