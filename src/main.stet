@@ -8,6 +8,7 @@ import net
 import system
 import tasks
 import server/listener
+import server/rules
 import server/saved_state
 import ./club { Club }
 import ./state { database }
@@ -36,6 +37,7 @@ fn main() {
   options = cli.read<Options>("turtle")
   members = club.from_env()
   with saved_state.Store = database.open() {
+    database.change(rules.no_caller(), (state, _) => state.redraw())
     database.upkeep().run(() => run_listener(options.listen, members))
   }
 }

@@ -46,7 +46,8 @@ type Command = forward(Length) | turn(degrees: Int) | repeat(times: Int, body: L
 const spaces = ascii_set(" \t")
 const word_ends = ascii_set(" \t[]")
 
-// Reads up to a ] or the end. The size of the source limits how deep this goes.
+// Reads up to a ] or the end.
+// allow(may-not-terminate): each level consumes a `repeat` from a source of limited size
 fn read_commands(edit input: scan.Scanner) -> List<Command> fails Fault {
   var commands = List<Command>()
   loop {

@@ -3,7 +3,8 @@ import error
 import net
 import server/listener
 import server/rules
-import ./club { Child, Club, Name }
+import ./club { Child, Club }
+import ./drawing
 import ./program { Fault }
 import ./state { database }
 
@@ -74,6 +75,7 @@ fn draw(child: Child, source: Str) -> Text {
   database.change(rules.no_caller(), (state, _) => state.draw(child, source)) catch e {
     return match e {
       Fault(fault) => "error {fault}"
+      drawing.Full(_) => "error full the drawing already has {drawing.max_stretches} stretches"
       error.Error(failure) => report_failed_save(failure)
     }
   }
@@ -91,9 +93,9 @@ fn report_failed_save(failure: error.Error) -> Text {
 }
 
 fn show(name: Str) -> Text {
-  missing = "error missing nobody of that name has a stretch"
-  source = database.state().source_of(Name.of(name) else return missing) else return missing
-  "ok {source}".trim_end()
+  picture = database.state().picture()
+  place = picture.place_of(name) else return "error missing nobody of that name has a stretch"
+  "ok {picture.stretches[place].program.source}".trim_end()
 }
 
 // The listener calls this whenever a connection ends, unless handle_connection returned normally.

@@ -1,0 +1,44 @@
+fn drawing_after(edits: [(Name, Str)]) -> Drawing {
+  var picture = Drawing()
+  for (editor, source) in edits { _ = picture.draw(editor, program.compile(source)) }
+  picture
+}
+
+// Lists each stretch's owner, its start in whole steps and who moved it.
+fn Drawing.summary(self) -> Text {
+  lines = @stretches.map(stretch => {
+    (x, y) = (stretch.start.point.x / 1_000_000, stretch.start.point.y / 1_000_000)
+    "{stretch.owner} {x} {y} {stretch.start.heading} {stretch.moved_by}"
+  })
+
+  lines.join(", ")
+}
+
+const three: List<(Name, Str)> = [
+  ("cy", "forward 10"),
+  ("ann", "forward 5 turn 90"),
+  ("bo", "forward 1"),
+]
+
+test "a first program goes at the end" {
+  expect drawing_after(three).summary() == "cy 0 0 0 cy, ann 0 10 0 ann, bo 0 15 90 bo"
+}
+
+test "an edit swings the later stretches" {
+  expect drawing_after(three + [("cy", "forward 10 turn 90")]).summary()
+    == "cy 0 0 0 cy, ann 0 10 90 cy, bo 5 10 180 cy"
+  expect drawing_after(three + [("cy", ""), ("ann", "turn 1")]).summary()
+    == "cy 0 0 0 cy, ann 0 0 0 cy, bo 0 0 1 ann"
+}
+
+test "an edit that ends in the same place moves nobody" {
+  detour = "forward 4 repeat 4 [forward 7 turn 90] forward 6"
+  expect drawing_after(three + [("cy", detour)]).summary() == drawing_after(three).summary()
+}
+
+test "a full drawing takes edits, but no new children" {
+  var picture = Drawing()
+  for i in 0..64 { _ = picture.draw("child-{i}", program.compile("forward 1")) }
+  expect picture.draw("late", program.compile("")) fails Full {}
+  expect picture.draw("child-63", program.compile("")) == 63
+}
