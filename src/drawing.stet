@@ -1,5 +1,6 @@
 // The one long drawing: each child's stretch, joined to the one before it.
 import ./club { Name }
+import ./page { Page }
 import ./pen { Pose }
 import ./program { Program }
 
@@ -11,19 +12,25 @@ pub type Stretch {
   pub readonly start: Pose,
   pub readonly moved_by: Name,  // whose edit last moved it, or its owner if none has
   pub readonly end: Pose,
+  pub readonly hits: List<Size>,  // positions in the page's marks
 }
   claim @end == @program.path.line_from(@start).end
 
-pub type Drawing { pub readonly stretches: List<Stretch> = [] }
+pub type Drawing { pub readonly page: Page, pub readonly stretches: List<Stretch> = [] }
   // **Joined up.** Each stretch begins exactly where the one before it ends.
   claim every place, stretch in @stretches { stretch.start == start_after(@stretches[..place]) }
+
+  // **Fresh hits.** A stretch's hits are those of tracing it again from where it now starts.
+  claim every stretch in @stretches {
+    stretch.hits == @page.hits(stretch.program.path.line_from(stretch.start).points)
+  }
 
   // No child has two stretches.
   claim every place, stretch in @stretches {
     every earlier in 0..place { @stretches[earlier].owner != stretch.owner }
   }
 
-pub fn Drawing.new() -> Drawing { Drawing {} }
+pub fn Drawing.new(take sheet: Page) -> Drawing { Drawing { page: sheet } }
 
 fn start_after(stretches: [Stretch]) -> Pose {
   claim result == if stretches.is_empty() { pen.home } else { stretches[stretches.size - 1].end }
@@ -31,9 +38,9 @@ fn start_after(stretches: [Stretch]) -> Pose {
   stretches.last()?.end else pen.home
 }
 
-fn trace(owner: Name, take working: Program, start: Pose, moved_by: Name) -> Stretch {
+fn trace(sheet: Page, owner: Name, take working: Program, start: Pose, moved_by: Name) -> Stretch {
   line = working.path.line_from(start)
-  Stretch { owner, program: working, start, moved_by, end: line.end }
+  Stretch { owner, program: working, start, moved_by, end: line.end, hits: sheet.hits(line.points) }
 }
 
 pub fn Drawing.place_of(self, owner: Str) -> Size? {
@@ -47,13 +54,15 @@ pub fn Drawing.append(edit self, owner: Name, take working: Program, moved_by: N
   require @place_of(owner) is none
 
   if @stretches.size >= max_stretches { fail Full {} }
-  @stretches.push(trace(owner, working, start_after(@stretches), moved_by))
+  @stretches.push(trace(@page, owner, working, start_after(@stretches), moved_by))
 }
 
 // Gives a child's stretch a new program, and swings the later ones to follow it. Returns its place.
 pub fn Drawing.draw(edit self, editor: Name, take working: Program) -> Size fails Full {
   spec before = old @stretches
   spec is_new = every stretch in before { stretch.owner != editor }
+
+  claim @page == old @page
 
   // The edit goes in, unless it needs a new stretch and there's no room.
   claim fails == (is_new and before.size >= max_stretches)
@@ -88,16 +97,49 @@ pub fn Drawing.draw(edit self, editor: Name, take working: Program) -> Size fail
 
   edited = @stretches[place]
   var joined = copy @stretches[..place]
-  joined.push(trace(editor, working, edited.start, edited.moved_by))
+  joined.push(trace(@page, editor, working, edited.start, edited.moved_by))
   for later in @stretches[place + 1..] {
     start = start_after(joined)
     if start == later.start {
       joined.push(later)
     } else {
-      joined.push(trace(later.owner, later.program, start, moved_by: editor))
+      joined.push(trace(@page, later.owner, later.program, start, moved_by: editor))
     }
   }
 
   @stretches = joined
   place
+}
+
+// ## The score
+
+// A star or a pond counts once, however many stretches hit it.
+pub data Score { stars_hit: Size, stars: Size, ponds_hit: Size }
+
+pub fn Score.is_won(self) -> Bool { @stars_hit == @stars and @ponds_hit == 0 }
+
+pub fn Drawing.is_hit(self, mark: Int) -> Bool {
+  claim result == any stretch in @stretches {
+    any hit in stretch.hits { hit == mark }
+  }
+
+  @stretches.any(stretch => stretch.hits.any(hit => hit == mark))
+}
+
+pub fn Drawing.score(self) -> Score {
+  // **Winning.** The club wins exactly when every star is hit and no pond is.
+  claim result.is_won() == every i, mark in @page.marks { @is_hit(i) == (mark.kind is :star) }
+
+  var score = Score { stars_hit: 0, stars: 0, ponds_hit: 0 }
+  for i, mark in @page.marks {
+    match mark.kind {
+      :star => {
+        score.stars += 1
+        if @is_hit(i) { score.stars_hit += 1 }
+      }
+      :pond => if @is_hit(i) { score.ponds_hit += 1 }
+    }
+  }
+
+  score
 }

@@ -1,5 +1,5 @@
 fn drawing_after(edits: [(Name, Str)]) -> Drawing {
-  var picture = Drawing()
+  var picture = Drawing(page.meadow)
   for (editor, source) in edits { _ = picture.draw(editor, program.compile(source)) }
   picture
 }
@@ -37,8 +37,35 @@ test "an edit that ends in the same place moves nobody" {
 }
 
 test "a full drawing takes edits, but no new children" {
-  var picture = Drawing()
+  var picture = Drawing(page.meadow)
   for i in 0..64 { _ = picture.draw("child-{i}", program.compile("forward 1")) }
   expect picture.draw("late", program.compile("")) fails Full {}
   expect picture.draw("child-63", program.compile("")) == 63
+}
+
+const winning: List<(Name, Str)> = [
+  ("ann", "forward 240 turn 90 forward 250 turn 90 forward 40"),
+  (
+    "bo",
+    "forward 100 turn 90 forward 50 turn -90 forward 190 turn -90 forward 100 turn 90 forward 60",
+  ),
+  ("cy", "forward 110 turn 90 forward 400 turn 90 forward 360 turn -90 forward 200"),
+]
+
+test "the meadow can be won" {
+  picture = drawing_after(winning)
+  expect picture.stretches.map(stretch => stretch.hits) == [[0, 1], [1, 2], [2, 3, 4]]
+  expect picture.score() == Score { stars_hit: 5, stars: 5, ponds_hit: 0 }
+  expect picture.score().is_won()
+}
+
+test "an edit can swing the others off their stars and into a pond" {
+  picture = drawing_after(winning + [("ann", "forward 240 turn 90 forward 290 turn 90 forward 40")])
+  expect picture.stretches.map(stretch => stretch.hits) == [[0], [6], []]
+  expect picture.score() == Score { stars_hit: 1, stars: 5, ponds_hit: 1 }
+}
+
+test "every star isn't enough if a pond is hit too" {
+  score = drawing_after(winning + [("di", "forward -100 turn -90 forward 90")]).score()
+  expect score == Score { stars_hit: 5, stars: 5, ponds_hit: 1 } and not score.is_won()
 }

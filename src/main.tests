@@ -115,6 +115,21 @@ test "a shutdown doesn't wait for an idle child" {
   })
 }
 
+test "the server won't start with a mistake in its page" {
+  settings = ["--listen", "127.0.0.1:8090", "--page", "my.page", tokens]
+  scenarios.run(
+    main,
+    autostart: false,
+    settings: settings,
+    files: [("my.page", "star 1 2")],
+    () => {
+      since = checkpoint()
+      start([])
+      expect since.exit_codes() == [2]
+    },
+  )
+}
+
 test "the server won't start with a name that isn't one word" {
   with_server(() => {
     send_sigterm()

@@ -20,6 +20,9 @@ pub data Page { marks: List<Mark> }
 
 // ## Reading a page
 
+const meadow_text: Str = embed "meadow.page"
+pub const meadow: Page = parse(meadow_text) catch _ { panic("meadow.page is a valid page") }
+
 pub data InvalidPage { problem: Text }
 
 // Each line is `star X Y RADIUS` or `pond X Y RADIUS`, and a comment begins with #.

@@ -3,6 +3,7 @@ import server/saved_state
 import server/store
 import ./club { Child, Name }
 import ./drawing { Drawing }
+import ./page { Page }
 import ./program
 
 data SavedProgram { place: Int, source: Text }
@@ -29,8 +30,8 @@ pub State is saved_state.Stored {
 }
 
 // Traces the whole drawing from the saved programs. Call it once, at startup.
-pub fn State.redraw(edit self) {
-  var picture = Drawing()
+pub fn State.redraw(edit self, sheet: Page) {
+  var picture = Drawing(sheet)
   for (owner, saved) in @programs.all().to_list().sorted_by(((_, saved)) => saved.place) {
     moved_by = @moves.get(owner)?.moved_by else owner
     picture.append(owner, program.compile(saved.source), moved_by)
