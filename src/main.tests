@@ -1,19 +1,30 @@
 // These tests run the real main on a simulated network, disk and clock.
+import tasks
 import server/scenarios {
   checkpoint, close, power_loss, send_sigterm, set_disk_fault, start, wait, write_bytes,
 }
+import ./client { Mirror }
 
 with scenarios
 
 const tokens = "TOKENS=ann:ann-0123456789abcdef,bo:bo-0123456789abcdef,cy:cy-0123456789abcdef"
 
 fn with_server(scenario: fn()) {
-  scenarios.run(main, settings: ["--listen", "127.0.0.1:8090", tokens], scenario)
+  scenarios.run(
+    main,
+    settings: ["--listen", "127.0.0.1:8090", "--page", "small.page", tokens],
+    files: [("small.page", "star 0 150 15\npond 150 100 20\n")],
+    scenario,
+  )
 }
 
 // Sends a line on the named connection, which stays open, and returns the lines that come back.
 fn send(connection: Str, line: Str) -> Text {
   write_bytes(connection, "{line}\n", 10s).bytes().utf8_lossy().trim_end()
+}
+
+fn receive(connection: Str) -> Text {
+  write_bytes(connection, "", 1s).bytes().utf8_lossy().trim_end()
 }
 
 fn sign_in(connection: Str, child: Str) {
@@ -23,6 +34,14 @@ fn sign_in(connection: Str, child: Str) {
 // Opens a connection for each of these children, which has the child's name.
 fn arrive(children: [Str]) {
   for child in children { sign_in(child, child) }
+}
+
+// Returns the mirror of a client that has only just connected.
+fn complete_redraw() -> Mirror {
+  sign_in("newcomer", "cy")
+  redraw = Mirror(send("newcomer", "watch"))
+  close("newcomer")
+  redraw
 }
 
 test "a child's program replaces their own, and anyone in the club can read it" {
@@ -136,5 +155,94 @@ test "the server won't start with a name that isn't one word" {
     since = checkpoint()
     start(["TOKENS=ann lee:0123456789abcdef"])
     expect since.exit_codes() == [2]
+  })
+}
+
+// ## Watching
+
+test "a watcher gets the page, then just new positions for unchanged stretches" {
+  with_server(() => {
+    arrive(["ann", "bo"])
+    expect send("ann", "draw forward 100") == "ok"
+    expect send("bo", "watch") == """
+      ok
+      page 800 600
+      star 1 0 150 15
+      pond 2 150 100 20
+      stretch 1 0 0 0 ann ann 0 0:100
+      score 0 1 0 playing
+      """
+    expect send("bo", "draw repeat 2 [forward 140 turn -30]") == """
+      ok
+      stretch 2 0 100 0 bo bo 300 0:140 330:140
+      hits 2 1
+      score 1 1 0 won
+      """
+
+    expect send("ann", "draw forward 100 turn 90") == "ok"
+    expect receive("bo") == """
+      stretch 1 0 0 0 ann ann 90 0:100
+      move 2 0 100 90 ann
+      hits 2 2
+      score 0 1 1 playing
+      """
+
+    expect send("ann", "draw turn -45 forward 10") == "ok"
+    expect receive("bo").lines()[1] == "move 2 -7.07107 7.07107 315 ann"
+
+    expect send("ann", "draw turn").starts_with("error broken")
+    expect receive("bo") == ""
+    expect send("bo", "draw " + "x".repeat(9_000)).starts_with("error overlong")
+  })
+}
+
+test "when children edit at once, every edit goes in and every mirror matches a redraw" {
+  with_server(() => {
+    children = ["ann", "bo", "cy"]
+    arrive(children)
+    var mirrors = children.map(child => Mirror(send(child, "watch")))
+    simulate(only: [], () => tasks.each(edit mirrors, (i, mirror) => {
+      mirror.apply(
+        send(children[i], "draw forward 5{i} turn 3{i}\ndraw ]\ndraw forward 7{i} turn {i}")
+      )
+    }))
+
+    redraw = complete_redraw()
+    for i, child in children {
+      mirrors[i].apply(receive(child))
+      expect mirrors[i] == redraw
+      expect send(child, "show") == "ok forward 7{i} turn {i}"
+    }
+  })
+}
+
+test "a watcher that stops reading holds nobody up, and then skips ahead" {
+  with_server(() => {
+    arrive(["ann", "bo"])
+    var mirror = Mirror(send("bo", "watch"))
+    for length in 100..130 {
+      expect send("ann", "draw repeat 2500 [forward {length}]") == "ok"
+    }
+
+    backlog = receive("bo")
+    expect backlog.count("score") < 10
+    mirror.apply(backlog)
+    expect mirror == complete_redraw()
+  })
+}
+
+// This runs many times, each with a different fault inside `simulate`.
+test "whatever fails, an edit and its swing are kept whole or not at all, and a confirmed one is kept" {
+  with_server(() => {
+    arrive(["ann", "bo"])
+    for child in ["bo", "ann"] { expect send(child, "draw forward 100") == "ok" }
+    before = complete_redraw()
+    var after = copy before
+    after.apply("stretch 1 0 0 0 bo bo 90 0:100\nmove 2 0 100 90 bo\nhits 2\nscore 0 1 0 playing")
+
+    reply = simulate(() => send("bo", "draw forward 100 turn 90"))
+    now = complete_redraw()
+    expect now == after or (now == before and reply != "ok")
+    if reply.starts_with("error unsaved") { expect now == before }
   })
 }

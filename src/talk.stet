@@ -7,6 +7,7 @@ import ./club { Child, Club }
 import ./drawing
 import ./program { Fault }
 import ./state { database }
+import ./watching { Watcher }
 
 const max_hello_size = 1_024
 const max_line_size = program.max_source_size + 96  // with room for the word before a program
@@ -37,13 +38,14 @@ pub fn handle_connection(edit connection: listener.Connection, members: Club) {
   serve_child(edit connection, child)
 }
 
-type Request = draw(source: Text) | show(name: Text?) | bye
+type Request = draw(source: Text) | show(name: Text?) | watch | bye
 
 fn parse_request(line: Str) -> Request? {
   (verb, rest) = line.trim().cut(' ')
   match (verb, rest) {
     ("draw", _) => :draw((rest else "").trim())
     ("show", _) => :show(rest.map(name => name.trim()))
+    ("watch", none) => :watch
     ("bye", none) => :bye
     else => none
   }
@@ -51,9 +53,9 @@ fn parse_request(line: Str) -> Request? {
 
 fn serve_child(edit connection: listener.Connection, child: Child) {
   connection.idle_timeout = forever  // A child may think for long. TCP keepalive drops a dead peer.
+  var watcher: Watcher? = none
   loop {
-    connection.mark_idle()
-    line = connection.read_line(max_line_size) catch :too_long {
+    line = read_request_line(edit connection, edit watcher) catch :too_long {
       connection.skip_line()
       connection.send("error {Fault.too_much_text}\n")
       continue
@@ -62,12 +64,23 @@ fn serve_child(edit connection: listener.Connection, child: Child) {
     reply: Text = match parse_request(line.utf8_lossy()) {
       some(:draw(source)) => draw(child, source)
       some(:show(name)) => show(name else child.name)
+      some(:watch) => {
+        connection.send("ok\n")
+        watcher = watching.start(edit connection)
+        continue
+      }
       some(:bye) => return connection.send("ok\n")
-      none => "error request expected draw, show or bye"
+      none => "error request expected draw, show, watch or bye"
     }
 
     connection.send("{reply}\n")
   }
+}
+
+fn read_request_line(edit connection: listener.Connection, edit watcher: Watcher?) -> List<u8> {
+  if edit watcher is some(active) { return active.read_line(edit connection, max_line_size) }
+  connection.mark_idle()
+  connection.read_line(max_line_size)
 }
 
 // Returns the reply, which is only `ok` once the program is on disk.

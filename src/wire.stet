@@ -1,0 +1,41 @@
+// The lines that a watching client is sent. Stretches and marks are numbered from 1.
+import ./drawing { Score }
+import ./mirror { Update }
+import ./page { Page }
+import ./pen { Pose }
+
+// These begin a complete redraw.
+pub fn page_lines(sheet: Page) -> Text {
+  var lines = "page {2 * page.half_width} {2 * page.half_height}\n"
+  for i, mark in sheet.marks {
+    lines.add("{mark.kind.name} {i + 1} {mark.x} {mark.y} {mark.radius}\n")
+  }
+
+  lines
+}
+
+pub fn update_line(update: Update) -> Text {
+  match update {
+    :stretch(place, owner, path, start, moved_by) => {
+      var line = "stretch {place + 1} {pose_words(start)} {moved_by} {owner} {path.turn}"
+      for stroke in path.strokes { line.add(" {stroke.heading}:{stroke.length}") }
+      line + "\n"
+    }
+    :move(place, start, moved_by) => "move {place + 1} {pose_words(start)} {moved_by}\n"
+    :hits(place, hits) => "hits {place + 1}{hits.map(hit => " {hit + 1}").join("")}\n"
+  }
+}
+
+// This ends each batch of updates.
+pub fn score_line(score: Score) -> Text {
+  verdict = if score.is_won() { "won" } else { "playing" }
+  "score {score.stars_hit} {score.stars} {score.ponds_hit} {verdict}\n"
+}
+
+fn pose_words(pose: Pose) -> Text { "{steps(pose.point.x)} {steps(pose.point.y)} {pose.heading}" }
+
+type Steps = Decimal(6)
+
+fn steps(millionths: Int) -> Text { Steps.units(millionths).text().without_trailing_zeros() }
+
+expect [0, -1, 100_000_000, -2_500_000].map(n => steps(n)) == ["0", "-0.000001", "100", "-2.5"]
