@@ -53,6 +53,7 @@ test "a child's program replaces their own, and anyone in the club can read it" 
     expect send("bo", "draw turn 45") == "ok"
     expect send("bo", "show ann") == "ok forward 10"
     expect send("bo", "show") == "ok turn 45"
+    expect send("bo", "picture").starts_with("ok <svg ")
   })
 }
 

@@ -7,6 +7,7 @@ import ./club { Child, Club }
 import ./drawing
 import ./program { Fault }
 import ./state { database }
+import ./svg
 import ./watching { Watcher }
 
 const max_hello_size = 1_024
@@ -38,7 +39,7 @@ pub fn handle_connection(edit connection: listener.Connection, members: Club) {
   serve_child(edit connection, child)
 }
 
-type Request = draw(source: Text) | show(name: Text?) | watch | bye
+type Request = draw(source: Text) | show(name: Text?) | watch | picture | bye
 
 fn parse_request(line: Str) -> Request? {
   (verb, rest) = line.trim().cut(' ')
@@ -46,6 +47,7 @@ fn parse_request(line: Str) -> Request? {
     ("draw", _) => :draw((rest else "").trim())
     ("show", _) => :show(rest.map(name => name.trim()))
     ("watch", none) => :watch
+    ("picture", none) => :picture
     ("bye", none) => :bye
     else => none
   }
@@ -69,8 +71,9 @@ fn serve_child(edit connection: listener.Connection, child: Child) {
         watcher = watching.start(edit connection)
         continue
       }
+      some(:picture) => render_picture(edit connection)
       some(:bye) => return connection.send("ok\n")
-      none => "error request expected draw, show, watch or bye"
+      none => "error request expected draw, show, watch, picture or bye"
     }
 
     connection.send("{reply}\n")
@@ -109,6 +112,12 @@ fn show(name: Str) -> Text {
   picture = database.state().picture()
   place = picture.place_of(name) else return "error missing nobody of that name has a stretch"
   "ok {picture.stretches[place].program.source}".trim_end()
+}
+
+fn render_picture(edit connection: listener.Connection) -> Text {
+  picture = database.state().picture()
+  connection.reserve_memory(svg.memory_needed(picture))
+  "ok {svg.render(picture).text()}"
 }
 
 // The listener calls this whenever a connection ends, unless handle_connection returned normally.

@@ -1,0 +1,96 @@
+// The whole drawing as a picture, for a club that has no mirror program of its own.
+import markup
+import ./drawing { Drawing, Stretch }
+import ./page { Mark, half_height, half_width }
+import ./pen { Point }
+
+// Generously more than it takes to build one point of a line.
+const memory_per_point = 128
+
+pub fn memory_needed(picture: Drawing) -> Int {
+  memory_per_point * picture.stretches.sum(stretch => stretch.program.path.strokes.size + 1)
+}
+
+// Returns an SVG file that's all on one line.
+pub fn render(picture: Drawing) -> Html {
+  var ponds = List<Html>(), stars = List<Html>(), lines = List<Html>(), labels = List<Html>()
+  for i, mark in picture.page.marks {
+    match mark.kind {
+      :pond => ponds.push(pond(mark, picture.is_hit(i)))
+      :star => stars.push(star(mark, picture.is_hit(i)))
+    }
+  }
+
+  for place, stretch in picture.stretches {
+    color = "hsl({(place * 137 + 330) % 360},70%,38%)"  // Neighbors get very different hues.
+    lines.push(line(stretch, color))
+    labels.push(label(stretch, color))
+  }
+
+  corner = "{-half_width} {-half_height}"
+  (width, height) = (2 * half_width, 2 * half_height)
+  paper: Html =
+    "<rect x='{-half_width}' y='{-half_height}' width='{width}' height='{height}' fill='#f3f8e6'/>"
+  content: Html = "{paper}{ponds}{stars}{lines}{labels}{turtle(picture)}{caption(picture)}"
+  "<svg xmlns='http://www.w3.org/2000/svg' viewBox='{corner} {width} {height}' font-family='sans-serif'>{content}</svg>"
+}
+
+// In SVG, y grows downward, so it's negated in each of these.
+
+fn pond(mark: Mark, is_hit: Bool) -> Html {
+  edge = if is_hit { "#d62828" } else { "#7fb8de" }
+  "<circle cx='{mark.x}' cy='{-mark.y}' r='{mark.radius}' fill='#b5dcf5' stroke='{edge}' stroke-width='3'/>"
+}
+
+// The star has a faint disc behind it, since all of that counts as a hit.
+fn star(mark: Mark, is_hit: Bool) -> Html {
+  corners = List.filled_by(10, i => {
+    reach = F64(mark.radius) * (if i % 2 == 0 { 1.0 } else { 0.45 })
+    angle = F64(36 * i).to_radians()
+    (x, y) = (F64(mark.x) + reach * angle.sin(), F64(mark.y) + reach * angle.cos())
+    "{x.to_fixed(1)},{(-y).to_fixed(1)}"
+  })
+
+  fill = if is_hit { "#ffc400" } else { "#ffffff" }
+  disc: Html = "<circle cx='{mark.x}' cy='{-mark.y}' r='{mark.radius}' fill='#fbf0b8'/>"
+  "{disc}<polygon points='{corners.join(" ")}' fill='{fill}' stroke='#b8860b'/>"
+}
+
+fn line(stretch: Stretch, color: Str) -> Html {
+  points = stretch.program.path.line_from(stretch.start).points.map(point => {
+    (x, y) = coordinates(point)
+    "{x},{y}"
+  })
+
+  "<polyline points='{points.join(" ")}' fill='none' stroke='{color}' stroke-width='2' stroke-linejoin='round'/>"
+}
+
+fn label(stretch: Stretch, color: Str) -> Html {
+  (x, y) = coordinates(stretch.start.point)
+  mover = if stretch.moved_by == stretch.owner { "" } else { " (moved by {stretch.moved_by})" }
+  dot: Html = "<circle cx='{x}' cy='{y}' r='4' fill='{color}'/>"
+  "{dot}<text x='{x}' y='{y}' dx='7' dy='-7' font-size='12' fill='{color}'>{stretch.owner}{mover}</text>"
+}
+
+// An arrowhead shows where the next child would begin, and which way they'd face.
+fn turtle(picture: Drawing) -> Html {
+  end = picture.stretches.last()?.end else pen.home
+  (x, y) = coordinates(end.point)
+  "<path d='M0,-10 L6,6 L0,3 L-6,6 Z' transform='translate({x},{y}) rotate({end.heading})' fill='#245c2a'/>"
+}
+
+fn caption(picture: Drawing) -> Html {
+  score = picture.score()
+  words = if score.is_won() {
+    "Every star, and no ponds. You did it!"
+  } else {
+    "Stars: {score.stars_hit} of {score.stars}. Ponds: {score.ponds_hit}."
+  }
+
+  "<text x='{12 - half_width}' y='{26 - half_height}' font-size='16'>{words}</text>"
+}
+
+fn coordinates(point: Point) -> (Text, Text) {
+  scale = F64(pen.units_per_step)
+  ((F64(point.x) / scale).to_fixed(2), (F64(-point.y) / scale).to_fixed(2))
+}
