@@ -34,6 +34,8 @@ pub fn State.redraw(edit self, sheet: Page) {
   var picture = Drawing(sheet)
   for (owner, saved) in @programs.all().to_list().sorted_by(((_, saved)) => saved.place) {
     moved_by = @moves.get(owner)?.moved_by else owner
+
+    // allow(slow-guard): this runs once, for a club's worth of rows
     picture.append(owner, program.compile(saved.source), moved_by)
   }
 

@@ -1,0 +1,59 @@
+#!/usr/bin/env python3
+"""Fills the drawing and the page to their limits, and swings all of it in front of every child."""
+import os
+import sys
+import time
+from concurrent.futures import ThreadPoolExecutor
+from xml.etree import ElementTree
+
+sys.dont_write_bytecode = True
+sys.path.insert(0, os.path.join(os.path.dirname(__file__), "support"))
+import club
+
+names = [f"child-{i}".ljust(40, "x") for i in range(65)]
+
+# The first stretch turns the rest to a diagonal. Then each stroke's bounding box holds each mark,
+# but misses it, which is the most work for the server.
+marks = [("star" if i % 2 else "pond", 100 + i, 280, 5) for i in range(64)]
+longest = "repeat 17 [" + "forward 1000 forward -1000 " * 146 + "]"
+densest = "repeat 100 [" + "forward 1000 forward -1000 " * 24 + "forward 0]"
+
+
+def timed(label, action):
+    began = time.monotonic()
+    result = action()
+    print(f"{label}: {time.monotonic() - began:.3f} s")
+    return result
+
+
+with club.server(names, marks) as process:
+    clients = [club.Client(name) for name in names]
+    assert clients[0].ask(f"draw {longest.ljust(4000)}") == "ok"
+    for client in clients[1:64]:
+        assert client.ask(f"draw {densest}") == "ok"
+    assert clients[64].ask("draw forward 1").startswith("error full")
+
+    watchers = [club.watcher(name) for name in names[:8]]
+    timed("eight redraws", lambda: [client.mirror() for client in watchers])
+
+    # These never read their redraws, and mustn't hold anyone up.
+    for client in clients[1:]:
+        client.socket.sendall(b"watch\n")
+
+    for heading in (44, 45, 46):
+        reply = timed("a swing", lambda: clients[0].ask(f"draw turn {heading} {longest}"))
+        assert reply == "ok", reply
+
+    redraw = club.watcher(names[9]).mirror()
+    assert redraw[0]["64"]["start"] == ("0", "0", "46")
+    assert all(client.mirror() == redraw for client in watchers)
+
+    with ThreadPoolExecutor(8) as pool:
+        pictures = timed("eight pictures", lambda: list(pool.map(lambda c: c.ask("picture"), watchers)))
+    assert len(ElementTree.fromstring(pictures[0][3:]).findall("{*}polyline")) == 64
+
+    if os.path.exists(status := f"/proc/{process.pid}/status"):
+        print(*(line for line in open(status) if line.startswith("VmHWM")), end="")
+
+with club.server(names, marks):
+    assert club.watcher(names[0]).mirror() == redraw
