@@ -125,9 +125,23 @@ test "a program that can't be saved leaves the last one in place" {
   })
 }
 
-test "a shutdown doesn't wait for an idle child" {
+test "a child who floods the server is slowed down, and the others aren't" {
   with_server(() => {
-    arrive(["ann"])
+    arrive(["ann", "bo"])
+    replies = send("ann", "draw turn 1\n".repeat(120) + "draw turn 2").lines()
+    expect replies[..100].all(reply => reply == "ok")
+    expect replies[120] == "error busy that's too many requests, so wait a second"
+    expect send("bo", "draw turn 3") == "ok"
+    expect send("bo", "show ann") == "ok turn 1"
+    wait(1s)
+    expect send("ann", "draw turn 2") == "ok"
+  })
+}
+
+test "a shutdown doesn't wait for an idle child, or for a watcher" {
+  with_server(() => {
+    arrive(["ann", "bo"])
+    _ = send("bo", "watch")
     since = checkpoint()
     send_sigterm()
     expect since.exit_codes() == [0]

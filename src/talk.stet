@@ -1,7 +1,9 @@
 // Handles one connection: it signs a child in, and then answers each of their requests.
+import cores
 import error
 import net
 import server/listener
+import server/rate
 import server/rules
 import ./club { Child, Club }
 import ./drawing
@@ -13,11 +15,15 @@ import ./watching { Watcher }
 const max_hello_size = 1_024
 const max_line_size = program.max_source_size + 96  // with room for the word before a program
 
+// Each child's allowance of the requests that cost the most, over all of their connections.
+const pace = rate.Rate { name: "draw, watch and picture", n: 10, per: 1s, burst: 100 }
+
 pub const options: listener.Options = listener.Options {
   idle_timeout: 2m,  // This only applies until the client signs in.
   request_read_timeout: 2m,
   shutdown_timeout: 4s,
   files_per_connection: 0,
+  memory_per_connection: 256 << 10,
 }
 
 pub fn handle_connection(edit connection: listener.Connection, members: Club) {
@@ -64,6 +70,9 @@ fn serve_child(edit connection: listener.Connection, child: Child) {
     }
 
     reply: Text = match parse_request(line.utf8_lossy()) {
+      some(:draw(_) | :watch | :picture) if not rate.spend(pace, child.name, 1) => {
+        "error busy that's too many requests, so wait a second"
+      }
       some(:draw(source)) => draw(child, source)
       some(:show(name)) => show(name else child.name)
       some(:watch) => {
@@ -117,7 +126,7 @@ fn show(name: Str) -> Text {
 fn render_picture(edit connection: listener.Connection) -> Text {
   picture = database.state().picture()
   connection.reserve_memory(svg.memory_needed(picture))
-  "ok {svg.render(picture).text()}"
+  cores.compute(() => "ok {svg.render(picture).text()}") else fail listener.EndReason.aborted
 }
 
 // The listener calls this whenever a connection ends, unless handle_connection returned normally.
