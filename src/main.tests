@@ -71,6 +71,16 @@ test "a broken or overlong program leaves the last working one in place" {
   })
 }
 
+test "draw with no commands doesn't erase a child's work" {
+  with_server(() => {
+    arrive(["ann"])
+    expect send("ann", "draw forward 10") == "ok"
+    expect send("ann", each("draw", "draw  "))
+      == "error request expected draw COMMANDS, show, watch, picture or bye"
+    expect send("ann", "show") == "ok forward 10"
+  })
+}
+
 test "nothing runs without a right token" {
   with_server(() => {
     for (hello, error) in [

@@ -50,7 +50,8 @@ type Request = draw(source: Text) | show(name: Text?) | watch | picture | bye
 fn parse_request(line: Str) -> Request? {
   (verb, rest) = line.trim().cut(' ')
   match (verb, rest) {
-    ("draw", _) => :draw((rest else "").trim())
+    // A `draw` by itself is likelier to be a slip than a wish to erase the child's work.
+    ("draw", some(source)) => :draw(source.trim())
     ("show", _) => :show(rest.map(name => name.trim()))
     ("watch", none) => :watch
     ("picture", none) => :picture
@@ -82,7 +83,7 @@ fn serve_child(edit connection: listener.Connection, child: Child) {
       }
       some(:picture) => render_picture(edit connection)
       some(:bye) => return connection.send("ok\n")
-      none => "error request expected draw, show, watch, picture or bye"
+      none => "error request expected draw COMMANDS, show, watch, picture or bye"
     }
 
     connection.send("{reply}\n")
@@ -120,7 +121,7 @@ fn report_failed_save(failure: error.Error) -> Text {
 fn show(name: Str) -> Text {
   picture = database.state().picture()
   place = picture.place_of(name) else return "error missing nobody of that name has a stretch"
-  "ok {picture.stretches[place].program.source}".trim_end()
+  "ok {picture.stretches[place].program.source}"
 }
 
 fn render_picture(edit connection: listener.Connection) -> Text {

@@ -84,7 +84,7 @@ programs, traced, moved_by = {}, {}, {}
 with club.server(names, marks):
     clients = {name: club.watcher(name) for name in names}
     for _ in range(200):
-        editor, commands = rng.choice(names), random_commands(2)
+        editor, commands = rng.choice(names), random_commands(2) or [("turn", 0)]
         spoiler = rng.choice(["", "", "", " ]", " repeat 5001 []"])
         reply = clients[editor].ask(f"draw {source(commands)}{spoiler}")
         if spoiler:
