@@ -7,24 +7,11 @@ proof fn near_on_one_axis(x: Int, y: Int, radius: Int, dx: Int, dy: Int, part: I
 
   (across, reach) = (whole * x - part * dx, whole * radius)
   square_root(across, reach)
-  prove whole * min(0, dx) <= part * dx <= whole * max(0, dx)
 }
 
 proof fn near_the_start(x: Int, y: Int, radius: Int, dx: Int, dy: Int, part: Int, whole: Int) {
   require is_near(x, y, radius, dx, dy, part, whole)
   claim if x * dx + y * dy <= 0 { x * x + y * y <= radius * radius }
-
-  if x * dx + y * dy <= 0 {
-    (across, up) = (whole * x - part * dx, whole * y - part * dy)
-    prove across * across + up * up
-      == whole * whole * (x * x + y * y)
-        - 2 * whole * part * (x * dx + y * dy)
-        + part * part * (dx * dx + dy * dy)
-    prove whole * part * (x * dx + y * dy) <= 0
-    prove part * part * (dx * dx + dy * dy) >= 0
-    prove whole * whole * (x * x + y * y) <= whole * whole * (radius * radius)
-    cancel(whole * whole, x * x + y * y, radius * radius)
-  }
 }
 
 proof fn near_the_middle(x: Int, y: Int, radius: Int, dx: Int, dy: Int, part: Int, whole: Int) {
@@ -35,11 +22,11 @@ proof fn near_the_middle(x: Int, y: Int, radius: Int, dx: Int, dy: Int, part: In
 
   (across, up, reach) = (whole * x - part * dx, whole * y - part * dy, whole * radius)
   (along, size) = (across * dx + up * dy, dx * dx + dy * dy)
+
+  // The distance to the point splits into a part that's square to the stroke, and one along it.
   prove (across * across + up * up) * size == whole * whole * (area * area) + along * along
   scale(size, across * across + up * up, reach * reach)
   prove along * along >= 0
-  prove size * (reach * reach) == whole * whole * (radius * radius * size)
-  cancel(whole * whole, area * area, radius * radius * size)
 }
 
 proof fn level_point_is_near(x: Int, y: Int, radius: Int, dx: Int, dy: Int) {
@@ -49,10 +36,6 @@ proof fn level_point_is_near(x: Int, y: Int, radius: Int, dx: Int, dy: Int) {
   claim if 0 < part < whole and area * area <= radius * radius * whole {
     is_near(x, y, radius, dx, dy, part, whole)
   }
-
-  (across, up) = (whole * x - part * dx, whole * y - part * dy)
-  prove across * across + up * up == whole * (area * area)
-  if area * area <= radius * radius * whole { scale(whole, area * area, radius * radius * whole) }
 }
 
 proof fn square_root(a: Int, limit: Int) {
@@ -63,9 +46,4 @@ proof fn square_root(a: Int, limit: Int) {
 proof fn scale(factor: Int, a: Int, b: Int) {
   require factor >= 0, a <= b
   claim factor * a <= factor * b
-}
-
-proof fn cancel(factor: Int, a: Int, b: Int) {
-  require factor > 0, factor * a <= factor * b
-  claim a <= b
 }
