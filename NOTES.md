@@ -19,3 +19,21 @@ SPEC.md is a short brief, so these were decided here.
    whose edit it was.
 6. A star or a pond counts as hit exactly when the line touches it.
 7. Once I'm told that my program is in, it isn't lost.
+
+## Other rules
+- A `draw` with no commands is refused. To leave a stretch empty, draw `turn 0`.
+- Pen commands can be in either case, but requests and names have to match exactly.
+- The edge of a star or a pond counts as a hit, and so does a dot made by `forward 0`. A stretch that
+  only turns hits nothing.
+- A mark counts once in the score, however many stretches touch it. A later edit can undo a win.
+- A slow watcher skips to the latest drawing, so it sees only the last editor to move each stretch.
+- Each child can make 10 `draw`, `watch` and `picture` requests a second, after a burst of 100.
+- A child may have several connections, and the last edit wins. Once signed in, a connection can be
+  silent for ever, and a bad request doesn't close it. Signing in or finishing a line can take two
+  minutes.
+- Watching needs a token too. A projector can have its own, and gets no stretch unless it draws.
+- A stretch belongs to a name, so it outlasts a change of token, and stays if its child is dropped
+  from TOKENS. To begin a new drawing, use a new DATA folder.
+- Restarting with another page keeps the drawing, and finds its hits again.
+- The server won't start if its page has a mistake or no star, or if a name isn't one printable word
+  of up to 40 bytes.
