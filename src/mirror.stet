@@ -57,6 +57,35 @@ spec fn apply_all(mirror: [Piece], updates: [Update]) -> [Piece] {
   apply(apply_all(mirror, updates[..updates.size - 1]), last)
 }
 
+// Whether the client holds this stretch's shape already, wherever it has it.
+spec fn holds_shape(seen: [Piece], place: Size, piece: Piece) -> Bool {
+  place < seen.size and seen[place].owner == piece.owner and seen[place].path == piece.path
+}
+
+// Whether an update is about something that the client doesn't have right.
+spec fn is_news(update: Update, seen: [Piece], now: [Piece]) -> Bool {
+  match update {
+    :stretch(place, _, _, _, _) => place < now.size and not holds_shape(seen, place, now[place])
+    :move(place, _, _) => {
+      place < now.size
+        and holds_shape(seen, place, now[place])
+        and (seen[place].start != now[place].start or seen[place].moved_by != now[place].moved_by)
+    }
+    :hits(place, _) => {
+      place < now.size
+        and now[place].hits
+          != if holds_shape(seen, place, now[place]) { seen[place].hits } else { [] }
+    }
+  }
+}
+
+spec fn rank(update: Update) -> Int {
+  match update {
+    :stretch(place, _, _, _, _) | :move(place, _, _) => 2 * place
+    :hits(place, _) => 2 * place + 1
+  }
+}
+
 // Returns the updates for a client that holds `seen`, however many edits ago that was. A new client
 // holds nothing, so this is also how it gets its complete redraw.
 pub fn updates(seen: [Piece], now: [Piece]) -> List<Update> {
@@ -70,6 +99,15 @@ pub fn updates(seen: [Piece], now: [Piece]) -> List<Update> {
     if update is :stretch(place, owner, path, _, _) and place < seen.size {
       seen[place].owner != owner or seen[place].path != path
     }
+  }
+
+  // **Only news.** Nor is a position or a list of hits, so a stretch that nothing has changed gets
+  // no update.
+  claim every update in result { is_news(update, seen, now) }
+
+  // Nothing is said twice. The stretches come in order, each with its hits last.
+  claim every later, update in result {
+    every earlier in 0..later { rank(result[earlier]) < rank(update) }
   }
 
   var found = List<Update>()
@@ -91,3 +129,6 @@ pub fn updates(seen: [Piece], now: [Piece]) -> List<Update> {
 
   found
 }
+
+// A mirror that's up to date is sent nothing.
+pub proof fn no_change_no_update(now: [Piece]) { claim updates(now, now).is_empty() }
