@@ -1,4 +1,6 @@
 // A child's commands: reading them, and running them to get a path.
+part meaning, proofs/program
+
 import scan
 import ./pen { Length, Path, Stroke }
 
@@ -100,28 +102,68 @@ fn broken_here(input: scan.Scanner, problem: Str) -> Fault {
 
 // ## Running
 
-type Turtle { path: Path = Path {}, commands_run: Size = 0 }
+// The actions of these commands, with each repeat written out.
+spec fn unrolled(commands: [Command]) -> [Action] {
+  commands.flat_map(command => actions_of(command))
+}
+
+spec fn actions_of(command: Command) -> [Action] {
+  match command {
+    :forward(length) => [:forward(length)]
+    :turn(degrees) => [:turn(degrees)]
+    :repeat(times, body) => laps(times, body.flat_map(inner => actions_of(inner)))
+  }
+}
+
+type Turtle {
+  path: Path = Path {},
+  commands_run: Size = 0,
+  done: ProofOnly<List<Action>> = proof_only([]),
+}
+  claim is_path_of(@path, @done)
+  claim @commands_run == @done.size <= max_commands
 
 fn Turtle.run(edit self, commands: [Command]) fails Fault {
-  for command in commands {
+  claim if old @done.size + unrolled(commands).size > max_commands {
+    fails :too_many_commands
+  } else {
+    succeeds and @done == old @done + unrolled(commands)
+  }
+
+  for i, command in commands {
+    invariant @done == old @done + unrolled(commands[..i])
+
+    proof unrolled_in_three(commands, i)
     match command {
-      :forward(length) => {
-        @count_command()
-        @path.strokes.push(Stroke { heading: @path.turn, length })
-      }
-      :turn(degrees) => {
-        @count_command()
-        @path.turn = pen.turned(@path.turn, degrees)
-      }
-      :repeat(times, body) => for _ in 0..times {
-        @count_command()
-        @run(body)
+      :forward(length) => @act(:forward(length))
+      :turn(degrees) => @act(:turn(degrees))
+      :repeat(times, body) => {
+        spec before = @done
+        for lap in 0..times {
+          invariant @done == before + laps(lap, unrolled(body))
+
+          proof more_laps_are_longer(lap + 1, times, unrolled(body))
+          @act(:lap)
+          @run(body)
+        }
       }
     }
   }
 }
 
-fn Turtle.count_command(edit self) {
+fn Turtle.act(edit self, action: Action) fails Fault {
+  claim if old @done.size >= max_commands {
+    fails :too_many_commands
+  } else {
+    succeeds and @done == old @done + [action]
+  }
+
   if @commands_run >= max_commands { fail Fault.too_many_commands }
   @commands_run += 1
+  @done = proof_only(@done + [action])
+  match action {
+    :forward(length) => @path.strokes.push(Stroke { heading: @path.turn, length })
+    :turn(degrees) => @path.turn = pen.turned(@path.turn, degrees)
+    :lap => {}
+  }
 }
