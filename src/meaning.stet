@@ -5,9 +5,77 @@ part of program
 // One of the commands that count toward the limit. Each time round a repeat is a `lap`.
 type Action = forward(Length) | turn(degrees: Int) | lap
 
+// What running a program does, with each repeat written out, or none if the program is broken.
+spec fn meaning(source: [u8]) -> [Action]? {
+  whole = try read_all(words_of(source))
+  if whole.rest.is_empty() { whole.actions } else { none }
+}
+
+// ## Words
+
+spec fn is_gap(byte: u8) -> Bool { byte == ' ' or byte == '\t' }
+spec fn is_bracket(byte: u8) -> Bool { byte == '[' or byte == ']' }
+
+// A bracket is a word by itself.
+spec fn words_of(text: [u8]) -> [List<u8>] {
+  first = text.first() else return []
+  if is_gap(first) { return words_of(text[1..]) }
+  if is_bracket(first) { return [[first]] + words_of(text[1..]) }
+
+  size = text.find_where(byte => is_gap(byte) or is_bracket(byte)) else text.size
+  [text[..size]] + words_of(text[size..])
+}
+
+// A whole number that fits in 64 bits.
+spec fn number_in(word: [u8]) -> Int? {
+  number = try parsed_int(word)
+  if -(1 << 63) <= number < 1 << 63 { number } else { none }
+}
+
+// ## Commands
+
+spec data Reading { actions: List<Action>, rest: List<List<u8>> }
+
+// Reads commands up to a ] or the end.
+spec fn read_all(words: [List<u8>]) -> Reading? {
+  decreases (words.size, 1)
+  claim if result is some(all) { all.rest.size <= words.size }
+
+  if words.is_empty() or words[0] == "]" { return Reading { actions: [], rest: words } }
+  first = try read_one(words)
+  others = try read_all(first.rest)
+  Reading { actions: first.actions + others.actions, rest: others.rest }
+}
+
+spec fn read_one(words: [List<u8>]) -> Reading? {
+  decreases (words.size, 0)
+  claim if result is some(one) { one.rest.size < words.size }
+
+  if words.size < 2 { return none }
+  verb = words[0].map(byte => byte.lower_ascii())
+  number = try number_in(words[1])
+  if verb == "forward" and -1_000 <= number <= 1_000 {
+    return Reading { actions: [:forward(number)], rest: words[2..] }
+  }
+
+  if verb == "turn" {
+    return Reading { actions: [:turn(number)], rest: words[2..] }
+  }
+
+  if verb != "repeat" or number < 0 or not starts_with(words[2..], "[") { return none }
+
+  body = try read_all(words[3..])
+  if not starts_with(body.rest, "]") { return none }
+  Reading { actions: laps(number, body.actions), rest: body.rest[1..] }
+}
+
+spec fn starts_with(words: [List<u8>], word: [u8]) -> Bool { words.size > 0 and words[0] == word }
+
 spec fn laps(times: Int, body: [Action]) -> [Action] {
   if times <= 0 { [] } else { laps(times - 1, body) + [:lap] + body }
 }
+
+// ## Paths
 
 // Which way a pen that started out facing 0 has been turned.
 spec fn facing(actions: [Action]) -> Int {

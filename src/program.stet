@@ -25,9 +25,28 @@ pub Fault is Shown {
 
 // A working program. Only `compile` makes one.
 pub type Program { pub readonly source: Text, pub readonly path: Frozen<Path> }
+  // **Just what it says.** The path is the one that the commands make.
+  claim meaning(@source) is some(actions) and is_path_of(@path, actions)
+  claim is_working(@source)
+
+// The limits are written out as README.md gives them, so that a slip in a constant is noticed.
+pub spec fn is_working(source: [u8]) -> Bool {
+  source.size <= 4_000 and meaning(source) is some(actions) and actions.size <= 5_000
+}
 
 pub fn compile(source: Str) -> Program fails Fault {
   claim if succeeds { result.source == source and source.size <= max_source_size }
+
+  // **Broken or overlong.** Just those programs are refused, each for the right reason.
+  claim if is_working(source) {
+    succeeds
+  } else if source.size > 4_000 {
+    fails :too_much_text
+  } else if meaning(source) is none {
+    fails :broken(_, _)
+  } else {
+    fails :too_many_commands
+  }
 
   if source.size > max_source_size { fail Fault.too_much_text }
   var input = scan.new(source)
@@ -48,20 +67,63 @@ type Command = forward(Length) | turn(degrees: Int) | repeat(times: Int, body: L
 const spaces = ascii_set(" \t")
 const word_ends = ascii_set(" \t[]")
 
+fn skip_spaces(edit input: scan.Scanner) {
+  claim words_of(input.rest) == words_of(old input.rest)
+  claim input.rest.is_empty() or not is_gap(input.rest[0])
+
+  input.skip_while(spaces)
+}
+
+fn read_word(edit input: scan.Scanner) -> Str {
+  from input
+  proved require input.rest.is_empty() or not is_gap(input.rest[0])
+  claim if old input.rest.is_empty() or is_bracket(old input.rest[0]) {
+    result.is_empty()
+  } else {
+    words_of(old input.rest) == [result.bytes] + words_of(input.rest)
+  }
+
+  input.eat_until_one_of(word_ends)
+}
+
 // Reads up to a ] or the end.
 // allow(may-not-terminate): each level consumes a `repeat` from a source of limited size
 fn read_commands(edit input: scan.Scanner) -> List<Command> fails Fault {
+  spec whole = read_all(words_of(old input.rest))
+  claim if whole is some(all) {
+    succeeds and unrolled(result) == all.actions and words_of(input.rest) == all.rest
+  } else {
+    fails :broken(_, _)
+  }
+
+  claim if succeeds { input.rest.is_empty() or input.rest[0] == ']' }
+
   var commands = List<Command>()
   loop {
-    input.skip_while(spaces)
+    invariant if read_all(words_of(input.rest)) is some(left) {
+      whole is some(all)
+        and all.actions == unrolled(commands) + left.actions
+        and all.rest == left.rest
+    } else {
+      whole is none
+    }
+
+    skip_spaces(edit input)
     if input.is_at_end() or input.peek() == ']' { return commands }
     commands.push(read_command(edit input))
   }
 }
 
 fn read_command(edit input: scan.Scanner) -> Command fails Fault {
+  proved require input.rest.size > 0 and not is_gap(input.rest[0])
+  claim if read_one(words_of(old input.rest)) is some(one) {
+    succeeds and actions_of(result) == one.actions and words_of(input.rest) == one.rest
+  } else {
+    fails :broken(_, _)
+  }
+
   at_word = copy input
-  match input.eat_until_one_of(word_ends).lower_ascii() {
+  match read_word(edit input).lower_ascii() {
     "forward" => {
       problem = "forward needs a whole number from -{pen.max_length} to {pen.max_length}"
       :forward(read_number(edit input, problem, n => Length.of(n)))
@@ -78,14 +140,14 @@ fn read_command(edit input: scan.Scanner) -> Command fails Fault {
 
 fn read_number<T: Owned>(edit input: scan.Scanner, problem: Str, accept: fn(Int) -> T?) -> T
     fails Fault {
-  input.skip_while(spaces)
+  skip_spaces(edit input)
   at_word = copy input
-  number = input.eat_until_one_of(word_ends).to_int() else fail broken_here(at_word, problem)
+  number = read_word(edit input).to_int() else fail broken_here(at_word, problem)
   accept(number) else fail broken_here(at_word, problem)
 }
 
 fn read_body(edit input: scan.Scanner) -> List<Command> fails Fault {
-  input.skip_while(spaces)
+  skip_spaces(edit input)
   at_bracket = copy input
   if not input.eat("[") {
     fail broken_here(input, "repeat needs its commands between [ and ]")
