@@ -1,43 +1,28 @@
 #!/usr/bin/env python3
-"""Makes random edits, and compares the mirrors with one turtle that runs every program in turn."""
+"""Makes random edits, many of them spoiled, and compares the replies, the updates and the mirrors
+with one turtle that runs every working program in turn."""
 import math
 import os
 import random
 import sys
+from collections import Counter
 from decimal import Decimal
 from fractions import Fraction
 
 sys.dont_write_bytecode = True
 sys.path.insert(0, os.path.join(os.path.dirname(__file__), "support"))
 import club
+import programs
 
 MILLION = 10**6
 rng = random.Random(7)
-names = ["ann", "bo", "cy", "di", "zoë", "flo"]
+
+# There are enough children that none comes near their allowance.
+names = ["ann", "bo", "cy", "di", "zoë", "flo", "gus", "hal"]
 marks = [
     (kind, rng.randint(-150, 150), rng.randint(-150, 150), rng.randint(5, 40))
     for kind in ["star", "pond"] * 4
 ]
-
-
-def random_commands(depth):
-    choices = [
-        lambda: ("forward", rng.choice([0, 30, rng.randint(-60, 90)])),
-        lambda: ("turn", rng.choice([90, -90, rng.randint(-800, 800)])),
-        lambda: ("repeat", rng.randint(0, 4), random_commands(depth - 1)),
-    ]
-    return [rng.choice(choices[: 3 if depth else 2])() for _ in range(rng.randint(0, 4))]
-
-
-def source(commands):
-    return " ".join(
-        f"{c[0]} {c[1]}" + (f" [{source(c[2])}]" if c[0] == "repeat" else "") for c in commands
-    )
-
-
-def unrolled(commands):
-    for c in commands:
-        yield from list(unrolled(c[2])) * c[1] if c[0] == "repeat" else [c]
 
 
 def touches(mark, x, y, dx, dy):
@@ -46,13 +31,13 @@ def touches(mark, x, y, dx, dy):
     return (to_x - along * dx) ** 2 + (to_y - along * dy) ** 2 <= (mark[3] * MILLION) ** 2
 
 
-def run_one_turtle(programs):
+def run_one_turtle(sources):
     """Returns each child's start, path and hits."""
     x = y = heading = 0
     traced = {}
-    for name, commands in programs.items():
+    for name, source in sources.items():
         start, strokes, hits = (x, y, heading), [], set()
-        for verb, amount in unrolled(commands):
+        for verb, amount in programs.run(source):
             if verb == "turn":
                 heading = (heading + amount) % 360
                 continue
@@ -80,28 +65,51 @@ def check(client, traced, moved_by):
     assert score == (str(stars), "4", str(ponds), "won" if (stars, ponds) == (4, 0) else "playing")
 
 
-programs, traced, moved_by = {}, {}, {}
-with club.server(names, marks):
+def updates_between(before, after):
+    """Returns the kind and number of each update that a watcher who keeps up should get."""
+    due = []
+    for number, (name, (start, path, hits)) in enumerate(after.items(), 1):
+        was_start, was_path, was_hits = before.get(name, (None, None, None))
+        if path != was_path:
+            due.append(("stretch", number))
+            was_hits = set()
+        elif start != was_start:
+            due.append(("move", number))
+        if hits != was_hits:
+            due.append(("hits", number))
+    return due
+
+
+sources, traced, moved_by, verdicts = {}, {}, {}, Counter()
+with club.server(names + ["projector"], marks):
     clients = {name: club.watcher(name) for name in names}
-    for _ in range(200):
-        editor, commands = rng.choice(names), random_commands(2) or [("turn", 0)]
-        spoiler = rng.choice(["", "", "", " ]", " repeat 5001 []"])
-        reply = clients[editor].ask(f"draw {source(commands)}{spoiler}")
-        if spoiler:
-            assert reply.startswith("error broken" if spoiler == " ]" else "error overlong"), reply
-        else:
-            assert reply == "ok", reply
-            programs[editor] = commands
-            before, traced = traced, run_one_turtle(programs)
+    projector = club.watcher("projector")
+    for _ in range(500):
+        editor, source = rng.choice(names), programs.random_source(rng)
+        verdict = programs.verdict(source)
+        verdicts[verdict] += 1
+        reply = clients[editor].ask(f"draw {source}")
+        assert reply.startswith(verdict), (source, reply)
+
+        before = traced
+        if verdict == "ok":
+            sources[editor] = source
+            traced = run_one_turtle(sources)
             for name in traced:
                 if name not in before or before[name][0] != traced[name][0]:
                     moved_by[name] = editor
 
+        assert projector.news() == updates_between(before, traced), source
+        check(projector, traced, moved_by)
         check(clients[rng.choice(names)], traced, moved_by)
+        for name in sources:
+            assert projector.ask(f"show {name}") == f"ok {sources[name]}", source
+
+    assert len(verdicts) == 4 and min(verdicts.values()) >= 10, verdicts
 
 # That server was killed. The next has the same drawing, and finds its hits on a different page.
 marks = [(kind, y, x, radius) for kind, x, y, radius in marks]
 with club.server(names, marks) as process:
-    check(club.watcher("ann"), run_one_turtle(programs), moved_by)
+    check(club.watcher("ann"), run_one_turtle(sources), moved_by)
     process.terminate()
     assert process.wait(10) == 0

@@ -35,7 +35,7 @@ class Client:
     def __init__(self, name):
         self.socket = socket.create_connection(("127.0.0.1", PORT), timeout=60)
         self.lines = self.socket.makefile("r", encoding="utf-8")
-        self.stretches, self.score = {}, None
+        self.stretches, self.score, self.updates = {}, None, []
         assert self.ask(f"hello {token(name)}") == f"ok {name}"
 
     def ask(self, request):
@@ -53,7 +53,16 @@ class Client:
         self.ask("show")
         return self.stretches, self.score
 
+    def news(self):
+        """Returns the kind and stretch of each update since the last call."""
+        self.mirror()
+        updates, self.updates = self.updates, []
+        return updates
+
     def apply(self, kind, *words):
+        if kind in ("stretch", "move", "hits"):
+            self.updates.append((kind, int(words[0])))
+
         if kind == "page":
             self.stretches = {}
         elif kind == "stretch":
