@@ -6,6 +6,8 @@ import ./program { Program }
 
 pub const max_stretches = 64
 
+// The claims on these two types only call code that can't panic. Otherwise a proof can't follow a
+// Drawing into the store's table and out again.
 pub type Stretch {
   pub readonly owner: Name,
   pub readonly program: Program,
@@ -14,15 +16,15 @@ pub type Stretch {
   pub readonly end: Pose,
   pub readonly hits: List<Size>,  // positions in the page's marks
 }
-  claim @end == @program.path.line_from(@start).end
+  claim @program.path.leads(@start, @end)
 
 pub type Drawing { pub readonly page: Page, pub readonly stretches: List<Stretch> = [] }
   // **Joined up.** Each stretch begins exactly where the one before it ends.
   claim every place, stretch in @stretches { stretch.start == start_after(@stretches[..place]) }
 
-  // **Fresh hits.** A stretch's hits are those of tracing it again from where it now starts.
+  // **Fresh hits.** A stretch's hits are the marks that its line touches, where it now lies.
   claim every stretch in @stretches {
-    stretch.hits == @page.hits(stretch.program.path.line_from(stretch.start).points)
+    stretch.hits == @page.marks_on(stretch.program.path.spots_from(stretch.start))
   }
 
   // No child has two stretches.

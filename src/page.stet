@@ -1,7 +1,7 @@
 // The stars and ponds, and which of them a line touches.
 part proofs/page
 
-import ./pen { Point, units_per_step }
+import ./pen { Point, Spot, units_per_step }
 
 // The page is centered on the pen's home. A line may leave it, and come back.
 pub const half_width = 400
@@ -65,8 +65,13 @@ pub fn Page.hits(self, points: [Point]) -> List<Size> {
     result.has(number) == any i in 1..points.size { mark.is_touched(points[i - 1], points[i]) }
   }
 
+  claim result == @marks_on(points.map(point => point.spot()))
+
   var found = List<Size>()
   for number, mark in @marks {
+    invariant found
+      == range_list(0, number).filter(n => is_on(@marks[n], points.map(point => point.spot())))
+
     if mark.is_touched_by_line(points) { found.push(number) }
   }
 
@@ -75,6 +80,7 @@ pub fn Page.hits(self, points: [Point]) -> List<Size> {
 
 fn Mark.is_touched_by_line(self, points: [Point]) -> Bool {
   claim result == any i in 1..points.size { @is_touched(points[i - 1], points[i]) }
+  claim result == is_on(self, points.map(point => point.spot()))
 
   for i in 1..points.size {
     if @is_touched(points[i - 1], points[i]) { return true }
@@ -85,6 +91,9 @@ fn Mark.is_touched_by_line(self, points: [Point]) -> Bool {
 
 // Returns whether any part of one stroke is on the disc, whose edge counts. Nothing is rounded.
 fn Mark.is_touched(self, from: Point, to: Point) -> Bool {
+  claim result == touches(self, from.spot(), to.spot())
+
+  proof touches_by_cases(self, from.spot(), to.spot())
   (x, y, radius) = (@x * units_per_step, @y * units_per_step, @radius * units_per_step)
 
   // This also keeps the numbers below small enough to multiply, since a stroke is short.
@@ -118,37 +127,38 @@ spec fn is_near(x: Int, y: Int, radius: Int, dx: Int, dy: Int, part: Int, whole:
 }
 
 // Whether the point that's `part / whole` of the way along a stroke is on the disc.
-spec fn covers(mark: Mark, from: Point, to: Point, part: Int, whole: Int) -> Bool {
+spec fn covers(mark: Mark, from: Spot, to: Spot, part: Int, whole: Int) -> Bool {
   (x, y) = (mark.x * units_per_step - from.x, mark.y * units_per_step - from.y)
   is_near(x, y, mark.radius * units_per_step, to.x - from.x, to.y - from.y, part, whole)
 }
 
+// **No false hits.** A stroke only touches a disc if one of its points is on it: its start, its end
+// or the one that's level with the center.
+spec fn touches(mark: Mark, from: Spot, to: Spot) -> Bool {
+  opaque
+  (x, y) = (mark.x * units_per_step - from.x, mark.y * units_per_step - from.y)
+  (dx, dy) = (to.x - from.x, to.y - from.y)
+  covers(mark, from, to, 0, 1)
+    or covers(mark, from, to, 1, 1)
+    or covers(mark, from, to, x * dx + y * dy, dx * dx + dy * dy)
+}
+
 // **No missed hits.** If any point of a stroke is on the disc, the stroke touches it.
-pub proof fn no_hit_is_missed(mark: Mark, from: Point, to: Point, part: Int, whole: Int) {
+pub proof fn no_hit_is_missed(mark: Mark, from: Spot, to: Spot, part: Int, whole: Int) {
   require covers(mark, from, to, part, whole)
-  claim mark.is_touched(from, to)
+  claim touches(mark, from, to)
 
   (x, y) = (mark.x * units_per_step - from.x, mark.y * units_per_step - from.y)
   (dx, dy, radius) = (to.x - from.x, to.y - from.y, mark.radius * units_per_step)
-  near_on_one_axis(x, y, radius, dx, dy, part, whole)
-  near_on_one_axis(y, x, radius, dy, dx, part, whole)
-  near_the_start(x, y, radius, dx, dy, part, whole)
-  near_the_start(x - dx, y - dy, radius, -dx, -dy, whole - part, whole)
-  near_the_middle(x, y, radius, dx, dy, part, whole)
+  near_passes_the_test(x, y, radius, dx, dy, part, whole)
+  touches_by_cases(mark, from, to)
 }
 
-// **No false hits.** If a stroke touches the disc, one of its points is on it: its start, its end
-// or the one that's level with the center.
-pub proof fn no_hit_is_false(mark: Mark, from: Point, to: Point) {
-  spec x = mark.x * units_per_step - from.x
-  spec y = mark.y * units_per_step - from.y
-  spec dx = to.x - from.x
-  spec dy = to.y - from.y
-  claim if mark.is_touched(from, to) {
-    covers(mark, from, to, 0, 1)
-      or covers(mark, from, to, 1, 1)
-      or covers(mark, from, to, x * dx + y * dy, dx * dx + dy * dy)
-  }
+spec fn is_on(mark: Mark, line: [Spot]) -> Bool {
+  any i in 1..line.size { touches(mark, line[i - 1], line[i]) }
+}
 
-  level_point_is_near(x, y, mark.radius * units_per_step, dx, dy)
+// The marks that a line touches, in order and once each.
+pub spec fn Page.marks_on(self, line: [Spot]) -> [Int] {
+  range_list(0, @marks.size).filter(number => is_on(@marks[number], line))
 }

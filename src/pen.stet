@@ -42,6 +42,33 @@ fn Stroke.end_from(self, from: Point, facing: Heading) -> Point {
 // A path that's been put somewhere. Its line joins the points in order.
 pub data Line { points: List<Point>, end: Pose }
 
+// A position in a claim, whose numbers can't overflow.
+pub spec data Spot { x: Int, y: Int }
+
+pub spec fn Point.spot(self) -> Spot { Spot { x: @x, y: @y } }
+
+spec fn sine(degrees: Int) -> Int { sines[degrees.floor_mod(360)] }
+
+// Where the pen is after this many strokes, by the rule that README.md gives mirrors.
+spec fn Path.spot_after(self, start: Pose, count: Int) -> Spot {
+  if not 1 <= count <= @strokes.size { return start.point.spot() }
+  Stroke { heading, length } = @strokes[count - 1]
+  from = @spot_after(start, count - 1)
+  Spot {
+    x: from.x + length * sine(start.heading + heading),
+    y: from.y + length * sine(start.heading + heading + 90),
+  }
+}
+
+pub spec fn Path.spots_from(self, start: Pose) -> [Spot] {
+  range_list(0, @strokes.size + 1).map(count => @spot_after(start, count))
+}
+
+pub spec fn Path.leads(self, start: Pose, end: Pose) -> Bool {
+  end.point.spot() == @spot_after(start, @strokes.size)
+    and end.heading == (start.heading + @turn).floor_mod(360)
+}
+
 pub fn Path.line_from(self, start: Pose) -> Line {
   // **No gaps.** The line runs from the start, by one stroke at a time, to the end.
   claim result.points.size == @strokes.size + 1
@@ -52,8 +79,17 @@ pub fn Path.line_from(self, start: Pose) -> Line {
 
   claim result.end.heading == (start.heading + @turn).floor_mod(360)
 
+  // **Exact points.** They're the ones that a mirror works out for itself.
+  claim result.points.map(point => point.spot()) == @spots_from(start)
+  claim @leads(start, result.end)
+
   var points: List<Point> = [start.point]
-  for i, stroke in @strokes { points.push(stroke.end_from(points[i], start.heading)) }
+  for i, stroke in @strokes {
+    invariant points.size == i + 1
+    invariant every count, point in points { point.spot() == @spot_after(start, count) }
+
+    points.push(stroke.end_from(points[i], start.heading))
+  }
 
   end = Pose { point: points[@strokes.size], heading: turned(start.heading, @turn) }
   Line { points, end }
