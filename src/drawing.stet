@@ -76,6 +76,8 @@ pub fn Drawing.draw(edit self, editor: Name, take working: Program) -> Size fail
       and @stretches[result].program == old working
   }
 
+  claim if succeeds { @is_edit_of(old self, editor, (old working).source) }
+
   // **Own commands.** Everyone keeps their place, and everyone else keeps their program.
   claim every i, was in before {
     @stretches[i].owner == was.owner
@@ -111,6 +113,36 @@ pub fn Drawing.draw(edit self, editor: Name, take working: Program) -> Size fail
 
   @stretches = joined
   place
+}
+
+// Whether this is `before` with the editor's program replaced by `source`, or added at the end.
+// Where the stretches lie and what they hit follows from that, by Drawing's own claims.
+pub spec fn Drawing.is_edit_of(self, before: Drawing, editor: Name, source: Str) -> Bool {
+  count = before.stretches.size
+  has_right_end = if before.has_stretch(editor) {
+    @stretches.size == count
+  } else {
+    @stretches.size == count + 1
+      and @stretches[count].owner == editor
+      and @stretches[count].program.source == source
+      and @stretches[count].moved_by == editor
+  }
+
+  @page == before.page and has_right_end and every i, was in before.stretches {
+    @stretches[i].owner == was.owner
+      and @stretches[i].program.source
+        == (if was.owner == editor { source } else { was.program.source[..] })
+      and @stretches[i].moved_by
+        == if @stretches[i].start == was.start { was.moved_by } else { editor }
+  }
+}
+
+pub spec fn Drawing.has_stretch(self, owner: Name) -> Bool {
+  any stretch in @stretches { stretch.owner == owner }
+}
+
+pub spec fn Drawing.has_room_for(self, editor: Name) -> Bool {
+  @has_stretch(editor) or @stretches.size < 64
 }
 
 // ## The score

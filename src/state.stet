@@ -29,6 +29,33 @@ pub State is saved_state.Stored {
   fn rules(_before: State, _after: State, edit _tx: saved_state.Tx) {}
 }
 
+// The drawing that watchers, `show` and `picture` read. There's none until `redraw` is called.
+spec fn State.shown(self) -> Frozen<Drawing>? { @traced.row(only_row) }
+
+// Whether the saved rows have each of this drawing's stretches, and nothing else.
+spec fn State.is_saved_as(self, picture: Drawing) -> Bool {
+  has_each = every place, stretch in picture.stretches {
+    @programs.row(stretch.owner) is some(saved)
+      and saved.place == place
+      and saved.source == stretch.program.source
+      and stretch.moved_by == (@moves.row(stretch.owner)?.moved_by else stretch.owner)
+  }
+
+  has_no_others = every name: Name {
+    if @programs.row(name) is some(saved) {
+      0 <= saved.place < picture.stretches.size and picture.stretches[saved.place].owner == name
+    } else {
+      @moves.row(name) is none
+    }
+  }
+
+  has_each and has_no_others
+}
+
+spec fn State.shows_what_is_saved(self) -> Bool {
+  @shown() is some(picture) and @is_saved_as(picture)
+}
+
 // Traces the whole drawing from the saved programs. Call it once, at startup.
 pub fn State.redraw(edit self, sheet: Page) {
   var picture = Drawing(sheet)
@@ -43,6 +70,8 @@ pub fn State.redraw(edit self, sheet: Page) {
 }
 
 pub fn State.picture(self) -> Frozen<Drawing> {
+  claim @shown() == result
+
   @traced.get(only_row) else panic("the drawing is traced at startup")
 }
 
@@ -60,12 +89,36 @@ pub fn State.draw(edit self, child: Child, source: Str) {
   // **Last working stretch.** A program that's refused changes nothing.
   claim if fails { identical(self, old self) }
 
+  // A working program goes in, unless it needs a new stretch and there's no room.
+  claim (old self).shown() is some(was)
+    and succeeds == (program.is_working(source) and was.has_room_for(child.name))
+
+  // **What's shown.** Everyone now sees the edited drawing, and the saved rows agree with it.
+  claim if succeeds and (old self).shown() is some(was) {
+    @shown() is some(now) and now.is_edit_of(was, child.name, source)
+  }
+
+  claim if (old self).shows_what_is_saved() { @shows_what_is_saved() }
+
   before = @picture()
   var after = copy before.value
   place = after.draw(child.name, program.compile(source))
 
   @programs.put(child.name, SavedProgram { place, source })
   for i, was in before.stretches {
+    invariant every j, stretch in before.stretches {
+      @moves.row(stretch.owner)
+        == if j < i and after.stretches[j].moved_by != stretch.moved_by {
+          some(SavedMove { moved_by: child.name })
+        } else {
+          (old @moves).row(stretch.owner)
+        }
+    }
+
+    invariant every name: Name {
+      before.has_stretch(name) or @moves.row(name) == (old @moves).row(name)
+    }
+
     moved_by = after.stretches[i].moved_by
     if moved_by != was.moved_by { @moves.put(was.owner, SavedMove { moved_by }) }
   }
