@@ -27,6 +27,8 @@ pub type Drawing { pub readonly page: Page, pub readonly stretches: List<Stretch
     stretch.hits == @page.marks_on(stretch.program.path.spots_from(stretch.start))
   }
 
+  claim @stretches.size <= max_stretches
+
   // No child has two stretches.
   claim every place, stretch in @stretches {
     every earlier in 0..place { @stretches[earlier].owner != stretch.owner }
@@ -54,6 +56,7 @@ pub data Full {}
 // Adds a stretch at the end, for a child who has none.
 pub fn Drawing.append(edit self, owner: Name, take working: Program, moved_by: Name) fails Full {
   require @place_of(owner) is none
+  proved require not @has_stretch(owner)
 
   if @stretches.size >= max_stretches { fail Full {} }
   @stretches.push(trace(@page, owner, working, start_after(@stretches), moved_by))

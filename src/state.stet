@@ -1,4 +1,6 @@
 // What's saved, the drawing that's traced from it, and the one way to change them.
+part proofs/state
+
 import server/saved_state
 import server/store
 import ./club { Child, Name }
@@ -56,10 +58,41 @@ spec fn State.shows_what_is_saved(self) -> Bool {
   @shown() is some(picture) and @is_saved_as(picture)
 }
 
+spec fn State.holds_a_drawing(self) -> Bool {
+  any picture: Drawing { @is_saved_as(picture) }
+}
+
+// Nothing about a drawing is left out of its rows, apart from its page.
+pub proof fn rows_give_one_drawing(state: State, a: Drawing, b: Drawing) {
+  require state.is_saved_as(a), state.is_saved_as(b), a.page == b.page
+  claim a == b
+}
+
 // Traces the whole drawing from the saved programs. Call it once, at startup.
 pub fn State.redraw(edit self, sheet: Page) {
+  claim identical(@programs, old @programs) and identical(@moves, old @moves)
+
+  // **Back as it was.** Rows that some drawing was saved as always give a drawing that agrees with
+  // them, and by `rows_give_one_drawing` that's the same one, unless the page is new.
+  claim if succeeds { @shown() is some(picture) and picture.page == sheet }
+  claim if (old self).holds_a_drawing() { succeeds and @shows_what_is_saved() }
+
+  rows = @programs.all().to_list().sorted_by(((_, saved)) => saved.place)
+  prove every earlier: Drawing {
+    if @is_saved_as(earlier) { lists_owners(rows, earlier) }
+  } by {
+    rows_are_in_order(self, earlier, rows)
+  }
+
   var picture = Drawing(sheet)
-  for (owner, saved) in @programs.all().to_list().sorted_by(((_, saved)) => saved.place) {
+  for i, (owner, saved) in rows {
+    invariant picture.page == sheet and picture.stretches.size == i
+    invariant every place, stretch in picture.stretches {
+      stretch.owner == rows[place].0
+        and stretch.program.source == rows[place].1.source
+        and stretch.moved_by == (@moves.row(stretch.owner)?.moved_by else stretch.owner)
+    }
+
     moved_by = @moves.get(owner)?.moved_by else owner
 
     // allow(slow-guard): this runs once, for a club's worth of rows

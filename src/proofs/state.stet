@@ -1,0 +1,43 @@
+// Why `redraw` finds the stretches in their old order.
+part of state
+
+spec fn lists_owners(rows: [(Name, SavedProgram)], picture: Drawing) -> Bool {
+  rows.size == picture.stretches.size and every place, (owner, saved) in rows {
+    saved.place == place
+      and owner == picture.stretches[place].owner
+      and saved.source == picture.stretches[place].program.source
+  }
+}
+
+proof fn rows_are_in_order(state: State, picture: Drawing, rows: [(Name, SavedProgram)]) {
+  require state.is_saved_as(picture)
+  require is_permutation(rows, state.programs.entries())
+  require every i in 1..rows.size { rows[i - 1].1.place <= rows[i].1.place }
+  claim lists_owners(rows, picture)
+
+  entries = state.programs.entries()
+  prove every (owner, saved) in rows { state.programs.row(owner) == saved }
+  permutation_distinct(rows, entries, row => row.0)
+  prove entries.all_distinct(row => row.0)
+  places = rows.map(row => row.1.place)
+  prove every i in 1..rows.size { rows[i - 1].0 != rows[i].0 and places[i - 1] < places[i] }
+  prove every place in places { 0 <= place < picture.stretches.size }
+  prove every place, stretch in picture.stretches { places.has(place) } by {
+    prove any row in entries { row.0 == stretch.owner }
+    prove any row in rows { row.0 == stretch.owner }
+  }
+
+  counts_up(places, picture.stretches.size)
+}
+
+proof fn counts_up(places: [Int], count: Int) {
+  require count >= 0
+  require every i in 1..places.size { places[i - 1] < places[i] }
+  require every place in places { 0 <= place < count }
+  require every place in 0..count { places.has(place) }
+  claim places == range_list(0, count)
+
+  prove every place in places { range_list(0, count)[place] == place }
+
+  same_members_sorted(places, range_list(0, count), (a, b) => a < b)
+}
