@@ -1,8 +1,10 @@
 // The club's members, and how a connection shows that it belongs to one of them.
 import net
 import settings
+import server/auth
 import server/auth_throttle
 import server/config
+import server/rules
 
 const max_name_size = 40
 
@@ -25,15 +27,26 @@ pub fn from_env() -> Club {
   Club { tokens }
 }
 
-// A child who has given their token. Only `sign_in` makes one.
-pub check Child { pub name: Name }
+// A child who has given their token. Only `sign_in` makes one. A change that's made by `author` is
+// theirs, as the store's rules see it.
+pub check Child { pub name: Name, pub author: rules.Actor<Text> }
 
 pub type SignInError = wrong_token | try_later
 
 pub fn Club.sign_in(self, socket: net.Conn, token: Str) -> Child {
   match auth_throttle.verify_token_text(socket, token, @tokens) {
-    :valid(name) => Child { name: Name.of(name) else panic("names are checked at startup") }
+    :valid(name) => Child {
+      name: Name.of(name) else panic("names are checked at startup"),
+      author: @author_for(token),
+    }
     :invalid => fail SignInError.wrong_token
     :try_later => fail SignInError.try_later
   }
+}
+
+// The throttle only gives a name, and the store needs evidence. This doesn't slow down guessing, so
+// only call it with a token that the throttle has accepted.
+fn Club.author_for(self, token: Str) -> rules.Actor<Text> {
+  verified = auth.verify_token_text(token, @tokens) else panic("the token has been checked")
+  rules.verified_user(verified.with_stamp(""))  // There's no session for a stamp to end.
 }

@@ -120,7 +120,7 @@ pub fn Drawing.draw(edit self, editor: Name, take working: Program) -> Size fail
 
 // Whether this is `before` with the editor's program replaced by `source`, or added at the end.
 // Where the stretches lie and what they hit follows from that, by Drawing's own claims.
-pub spec fn Drawing.is_edit_of(self, before: Drawing, editor: Name, source: Str) -> Bool {
+pub spec fn Drawing.is_edit_of(self, before: Drawing, editor: Str, source: Str) -> Bool {
   count = before.stretches.size
   has_right_end = if before.has_stretch(editor) {
     @stretches.size == count
@@ -140,11 +140,11 @@ pub spec fn Drawing.is_edit_of(self, before: Drawing, editor: Name, source: Str)
   }
 }
 
-pub spec fn Drawing.has_stretch(self, owner: Name) -> Bool {
+pub spec fn Drawing.has_stretch(self, owner: Str) -> Bool {
   any stretch in @stretches { stretch.owner == owner }
 }
 
-pub spec fn Drawing.has_room_for(self, editor: Name) -> Bool {
+pub spec fn Drawing.has_room_for(self, editor: Str) -> Bool {
   @has_stretch(editor) or @stretches.size < 64
 }
 

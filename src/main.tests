@@ -258,6 +258,20 @@ test "a stretch stays when its child is dropped, and doesn't go to whoever gets 
   })
 }
 
+test "an edit is made in the name that the child was greeted by, however odd, and however late" {
+  name = each("Ann", "zoë", "ann@school.example", "100%", "visitor:7", "ext:a@b", "x".repeat(40))
+  with_server(() => {
+    arrive(["ann"])
+    expect send("ann", "draw turn 1") == "ok"
+    start(["TOKENS=\{\"odd-0123456789abcdef\":\"{name}\"}"])
+    expect send("odd", "hello odd-0123456789abcdef") == "ok {name}"
+    wait(72h, jumps: 3)
+    expect send("odd", "draw turn 2") == "ok"
+    expect send("odd", "watch").lines()[4..6]
+      == ["stretch 1 0 0 0 ann ann 1", "stretch 2 0 0 1 {name} {name} 2"]
+  })
+}
+
 test "with two connections of one child, the last edit wins" {
   with_server(() => {
     for device in ["desk", "laptop"] { sign_in(device, "ann") }

@@ -3,7 +3,7 @@ part proofs/state
 
 import server/saved_state
 import server/store
-import ./club { Child, Name }
+import ./club { Name }
 import ./drawing { Drawing }
 import ./page { Page }
 import ./program
@@ -28,7 +28,35 @@ pub State is store.Tables
 pub const database = saved_state.Database<State>.new()
 
 pub State is saved_state.Stored {
-  fn rules(_before: State, _after: State, edit _tx: saved_state.Tx) {}
+  // These are proved of every change, including any that's added later. `tx.user_id` is the child
+  // whose token the change was made with, or "" at startup, which is nobody's name.
+  fn rules(before: State, after: State, edit tx: saved_state.Tx) {
+    State { programs, moves, .. } = after
+
+    only_own = programs.all_changes(before.programs, (owner, _, _) => owner == tx.user_id)
+    kept_only_own = tx.keeps_rule("only its owner can write a program", only_own)
+    proved require kept_only_own
+
+    in_place = programs.all_changes(before.programs, (_, was, now) => {
+      was is none or now?.place == was?.place
+    })
+
+    tx.guard_rule("a stretch is never removed or reordered", in_place)
+
+    names_editor = moves.all_changes(before.moves, (_, _, now) => {
+      now is some(move) and move.moved_by == tx.user_id
+    })
+
+    kept_names_editor = tx.keeps_rule("a move is put down to whoever made it", names_editor)
+    proved require kept_names_editor
+
+    if not tx.skips_proof {
+      proved require if before.is_valid() { in_place }
+
+      // Nothing can change what's shown without saving it, and so being held to the rules above.
+      proved require if before.is_valid() { after.shows_what_is_saved() }
+    }
+  }
 }
 
 // The drawing that watchers, `show` and `picture` read. There's none until `redraw` is called.
@@ -60,6 +88,23 @@ spec fn State.shows_what_is_saved(self) -> Bool {
 
 spec fn State.holds_a_drawing(self) -> Bool {
   any picture: Drawing { @is_saved_as(picture) }
+}
+
+// Every change keeps this true, as the rules show. It isn't checked as the server runs.
+spec fn State.is_valid(self) -> Bool {
+  if @shown() is none { @holds_a_drawing() } else { @shows_what_is_saved() }
+}
+
+pub proof fn new_state_is_valid(sheet: Page) {
+  claim State {}.is_valid()
+
+  prove State {}.is_saved_as(Drawing(sheet))
+}
+
+// A restart keeps the saved rows, and forgets the drawing.
+pub proof fn restarted_state_is_valid(state: State) {
+  require state.is_valid()
+  claim State { programs: state.programs, moves: state.moves }.is_valid()
 }
 
 // Nothing about a drawing is left out of its rows, apart from its page.
@@ -108,15 +153,16 @@ pub fn State.picture(self) -> Frozen<Drawing> {
   @traced.get(only_row) else panic("the drawing is traced at startup")
 }
 
-// Replaces the child's own program, unless the new one is broken or overlong.
-pub fn State.draw(edit self, child: Child, source: Str) {
+// Replaces the program of the child that the change is made for, unless the new one is broken or
+// overlong.
+pub fn State.draw(edit self, tx: saved_state.Tx, source: Str) {
   // **Own commands.** No other child's saved program changes.
   claim every other: Name {
-    other == child.name or @programs.row(other) == (old @programs).row(other)
+    other == tx.user_id or @programs.row(other) == (old @programs).row(other)
   }
 
   claim if succeeds {
-    @programs.row(child.name) is some(saved) and saved.source == source
+    Name.of(tx.user_id) is some(name) and @programs.row(name)?.source == source
   }
 
   // **Last working stretch.** A program that's refused changes nothing.
@@ -124,25 +170,26 @@ pub fn State.draw(edit self, child: Child, source: Str) {
 
   // A working program goes in, unless it needs a new stretch and there's no room.
   claim (old self).shown() is some(was)
-    and succeeds == (program.is_working(source) and was.has_room_for(child.name))
+    and succeeds == (program.is_working(source) and was.has_room_for(tx.user_id))
 
   // **What's shown.** Everyone now sees the edited drawing, and the saved rows agree with it.
   claim if succeeds and (old self).shown() is some(was) {
-    @shown() is some(now) and now.is_edit_of(was, child.name, source)
+    @shown() is some(now) and now.is_edit_of(was, tx.user_id, source)
   }
 
   claim if (old self).shows_what_is_saved() { @shows_what_is_saved() }
 
+  editor = Name.of(tx.user_id) else panic("an edit is made for a child who has signed in")
   before = @picture()
   var after = copy before.value
-  place = after.draw(child.name, program.compile(source))
+  place = after.draw(editor, program.compile(source))
 
-  @programs.put(child.name, SavedProgram { place, source })
+  @programs.put(editor, SavedProgram { place, source })
   for i, was in before.stretches {
     invariant every j, stretch in before.stretches {
       @moves.row(stretch.owner)
         == if j < i and after.stretches[j].moved_by != stretch.moved_by {
-          some(SavedMove { moved_by: child.name })
+          some(SavedMove { moved_by: editor })
         } else {
           (old @moves).row(stretch.owner)
         }

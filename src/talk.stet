@@ -4,7 +4,6 @@ import error
 import net
 import server/listener
 import server/rate
-import server/rules
 import ./club { Child, Club }
 import ./drawing
 import ./program { Fault }
@@ -98,7 +97,7 @@ fn read_request_line(edit connection: listener.Connection, edit watcher: Watcher
 
 // Returns the reply, which is only `ok` once the program is on disk.
 fn draw(child: Child, source: Str) -> Text {
-  database.change(rules.no_caller(), (state, _) => state.draw(child, source)) catch e {
+  database.change(child.author, (state, tx) => state.draw(tx, source)) catch e {
     return match e {
       Fault(fault) => "error {fault}"
       drawing.Full(_) => "error full the drawing already has {drawing.max_stretches} stretches"
