@@ -48,6 +48,12 @@ fn trace(sheet: Page, owner: Name, take working: Program, start: Pose, moved_by:
 }
 
 pub fn Drawing.place_of(self, owner: Str) -> Size? {
+  claim if result is some(place) {
+    place < @stretches.size and @stretches[place].owner == owner
+  } else {
+    not @has_stretch(owner)
+  }
+
   @stretches.find_where(stretch => stretch.owner == owner)
 }
 
@@ -163,9 +169,20 @@ pub fn Drawing.is_hit(self, mark: Int) -> Bool {
   @stretches.any(stretch => stretch.hits.any(hit => hit == mark))
 }
 
+spec fn Drawing.is_hit_as(self, kind: page.Kind, mark: Int) -> Bool {
+  0 <= mark < @page.marks.size and @page.marks[mark].kind == kind and any stretch in @stretches {
+    any hit in stretch.hits { hit == mark }
+  }
+}
+
 pub fn Drawing.score(self) -> Score {
   // **Winning.** The club wins exactly when every star is hit and no pond is.
   claim result.is_won() == every i, mark in @page.marks { @is_hit(i) == (mark.kind is :star) }
+
+  // A mark counts once, however many stretches hit it.
+  claim result.stars == @page.marks.count(mark => mark.kind is :star)
+  claim result.stars_hit == range_list(0, @page.marks.size).count(i => @is_hit_as(:star, i))
+  claim result.ponds_hit == range_list(0, @page.marks.size).count(i => @is_hit_as(:pond, i))
 
   var score = Score { stars_hit: 0, stars: 0, ponds_hit: 0 }
   for i, mark in @page.marks {

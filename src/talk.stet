@@ -4,6 +4,7 @@ import error
 import net
 import server/listener
 import server/rate
+import server/saved_state
 import ./club { Child, Club }
 import ./drawing
 import ./program { Fault }
@@ -97,6 +98,9 @@ fn read_request_line(edit connection: listener.Connection, edit watcher: Watcher
 
 // Returns the reply, which is only `ok` once the program is on disk.
 fn draw(child: Child, source: Str) -> Text {
+  // **Not lost.** A child is told `ok` exactly when the store has confirmed their edit.
+  claim (result == "ok") == (saved_state.Database.change returned _)
+
   database.change(child.author, (state, tx) => state.draw(tx, source)) catch e {
     return match e {
       Fault(fault) => "error {fault}"

@@ -42,6 +42,10 @@ pub fn Watcher.read_line(
 fn Watcher.is_behind(self, picture: Drawing) -> Bool { mirror.of(picture) != @seen }
 
 fn Watcher.send_batch(edit self, edit connection: listener.Connection, picture: Drawing) {
+  // The updates are worked out from what the client last got, and what it gets is remembered.
+  claim before mirror.updates(from, to) { from == old @seen and to == mirror.of(picture) }
+  claim if succeeds { @seen == mirror.of(picture) }
+
   now = mirror.of(picture)
   var lines = ""
   for update in mirror.updates(@seen, now) {
