@@ -1,7 +1,8 @@
 // These tests run the real main on a simulated network, disk and clock.
 import tasks
 import server/scenarios {
-  checkpoint, close, power_loss, send_sigterm, set_disk_fault, start, wait, write_bytes,
+  checkpoint, close, count_files_containing, power_loss, send_sigterm, set_disk_fault, start, wait,
+  write_bytes,
 }
 import ./client { Mirror }
 
@@ -95,6 +96,39 @@ test "nothing runs without a right token" {
     arrive(["ann"])
     expect send("ann", "show").starts_with("error missing")
   })
+}
+
+// Ann types her token in every wrong place, while Bo watches and asks for all that he can. Returns
+// everything that anyone was sent.
+fn replies_when_anns_token_is(secret: Str) -> List<Text> {
+  var replies = List<Text>()
+  with_server(() => {
+    since = checkpoint()
+    start([tokens.replace("ann-0123456789abcdef", secret)])
+    arrive(["bo"])
+    replies.push(send("bo", "watch"))
+    for i, slip in [secret[..], "hello {secret}x", "hello ann {secret}", "hello ann"] {
+      replies.push(send("slip {i}", slip))
+    }
+
+    expect send("ann", "hello {secret}") == "ok ann"
+    for verb in ["hello", "draw", "draw forward", "draw repeat 2 [", "show", "watch", ""] {
+      replies.push(send("ann", "{verb} {secret}"))
+    }
+
+    expect send("ann", "draw forward 10") == "ok"
+    for request in ["show ann", "picture", "watch"] { replies.push(send("bo", request)) }
+
+    expect since.places_reached(secret).is_empty()
+    expect count_files_containing(secret) == 0
+  })
+
+  replies
+}
+
+test "no reply depends on what a token is, and it's never logged or saved" {
+  expect replies_when_anns_token_is("first-secret-of-anns")
+    == replies_when_anns_token_is("another-and-much-longer-one")
 }
 
 test "a typo or a long think doesn't end a child's connection, but bye does" {
@@ -200,6 +234,24 @@ test "the server won't start with a mistake in its page" {
       expect since.exit_codes() == [2]
     },
   )
+}
+
+test "with no page of its own, the club draws on the meadow" {
+  with_server(() => {
+    start(["--listen", "127.0.0.1:8090"])
+    arrive(["ann"])
+    lines = send("ann", "watch").lines()
+    expect lines[2] == "star 1 0 150 15" and lines[11..] == ["score 0 5 0 playing"]
+  })
+}
+
+test "the server won't start if two children have one token" {
+  with_server(() => {
+    send_sigterm()
+    since = checkpoint()
+    start(["TOKENS=ann:0123456789abcdef,bo:0123456789abcdef"])
+    expect since.exit_codes() == [2]
+  })
 }
 
 test "the server won't start with a name that isn't one word" {
