@@ -112,6 +112,10 @@ pub fn Drawing.draw(edit self, editor: Name, take working: Program) -> Size fail
   var joined = copy @stretches[..place]
   joined.push(trace(@page, editor, working, edited.start, edited.moved_by))
   for later in @stretches[place + 1..] {
+    // The prover can find this by itself, but only just.
+    invariant joined.size <= @stretches.size
+      and every i, stretch in joined { stretch.owner == @stretches[i].owner }
+
     start = start_after(joined)
     if start == later.start {
       joined.push(later)

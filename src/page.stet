@@ -69,6 +69,12 @@ pub fn Page.hits(self, points: [Point]) -> List<Size> {
 
   var found = List<Size>()
   for number, mark in @marks {
+    // Without this, the proof takes a long search.
+    invariant every n, other in @marks {
+      found.has(n)
+        == (n < number and any i in 1..points.size { other.is_touched(points[i - 1], points[i]) })
+    }
+
     invariant found
       == range_list(0, number).filter(n => is_on(@marks[n], points.map(point => point.spot())))
 
