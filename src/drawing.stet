@@ -111,9 +111,9 @@ pub fn Drawing.draw(edit self, editor: Name, take working: Program) -> Size fail
   edited = @stretches[place]
   var joined = copy @stretches[..place]
   joined.push(trace(@page, editor, working, edited.start, edited.moved_by))
-  for later in @stretches[place + 1..] {
-    // The prover can find this by itself, but only just.
-    invariant joined.size <= @stretches.size
+  for done, later in @stretches[place + 1..] {
+    // The prover can find these by itself, but only just.
+    invariant joined.size == place + 1 + done
       and every i, stretch in joined { stretch.owner == @stretches[i].owner }
 
     start = start_after(joined)

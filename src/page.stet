@@ -75,9 +75,6 @@ pub fn Page.hits(self, points: [Point]) -> List<Size> {
         == (n < number and any i in 1..points.size { other.is_touched(points[i - 1], points[i]) })
     }
 
-    invariant found
-      == range_list(0, number).filter(n => is_on(@marks[n], points.map(point => point.spot())))
-
     if mark.is_touched_by_line(points) { found.push(number) }
   }
 

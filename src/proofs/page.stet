@@ -43,6 +43,8 @@ proof fn near_passes_the_test(
   if not is_near(x, y, radius, dx, dy, part, whole) { return }
   near_on_one_axis(x, y, radius, dx, dy, part, whole)
   near_on_one_axis(y, x, radius, dy, dx, part, whole)
+
+  // The nearest part is the start, or the end, or else somewhere between them.
   near_the_start(x, y, radius, dx, dy, part, whole)
   near_the_start(x - dx, y - dy, radius, -dx, -dy, whole - part, whole)
   near_the_middle(x, y, radius, dx, dy, part, whole)

@@ -15,19 +15,10 @@ proof fn rows_are_in_order(state: State, picture: Drawing, rows: [(Name, SavedPr
   require every i in 1..rows.size { rows[i - 1].1.place <= rows[i].1.place }
   claim lists_owners(rows, picture)
 
-  entries = state.programs.entries()
-  prove every (owner, saved) in rows { state.programs.row(owner) == saved }
-  permutation_distinct(rows, entries, row => row.0)
-  prove entries.all_distinct(row => row.0)
-  places = rows.map(row => row.1.place)
-  prove every i in 1..rows.size { rows[i - 1].0 != rows[i].0 and places[i - 1] < places[i] }
-  prove every place in places { 0 <= place < picture.stretches.size }
-  prove every place, stretch in picture.stretches { places.has(place) } by {
-    prove any row in entries { row.0 == stretch.owner }
-    prove any row in rows { row.0 == stretch.owner }
-  }
+  // No two rows have the same owner, so none have the same place, and every place has a row.
+  prove state.programs.entries().all_distinct(row => row.0)
 
-  counts_up(places, picture.stretches.size)
+  counts_up(rows.map(row => row.1.place), picture.stretches.size)
 }
 
 proof fn counts_up(places: [Int], count: Int) {
