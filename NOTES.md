@@ -16,13 +16,15 @@ SPEC.md is a short brief, so these were decided here.
 3. A mirror that's updated in pieces shows just what a complete redraw would.
 4. Nobody else can change my commands.
 5. When someone else's edit moves my stretch, only its new position and heading are sent, and I see
-   whose edit it was.
+   whose edit it was. Nothing is sent for a stretch that hasn't changed.
 6. A star or a pond counts as hit exactly when the line touches it.
 7. Once I'm told that my program is in, it isn't lost.
+8. My token is never sent to anyone, logged or saved.
 
 ## Other rules
 - A `draw` with no commands is refused. To leave a stretch empty, draw `turn 0`.
 - Pen commands can be in either case, but requests and names have to match exactly.
+- A number can begin with `+` or `-`, and has to fit in 64 bits. A repeat's count can't be negative.
 - The edge of a star or a pond counts as a hit, and so does a dot made by `forward 0`. A stretch that
   only turns hits nothing.
 - A mark counts once in the score, however many stretches touch it. A later edit can undo a win.
@@ -35,5 +37,5 @@ SPEC.md is a short brief, so these were decided here.
 - A stretch belongs to a name, so it outlasts a change of token, and stays if its child is dropped
   from TOKENS. To begin a new drawing, use a new DATA folder.
 - Restarting with another page keeps the drawing, and finds its hits again.
-- The server won't start if its page has a mistake or no star, or if a name isn't one printable word
-  of up to 40 bytes.
+- The server won't start if its page has a mistake or no star, if a name isn't one printable word
+  of up to 40 bytes, or if two children have the same token.

@@ -83,21 +83,57 @@ cosine to six places first, and your points will be exactly the server's. The st
 HEADING + TURN.
 
 ## What's proved
-- Each stretch begins exactly where the previous one ends, facing the same way.
-- A program that's refused changes nothing.
-- An edit replaces the editor's program, and changes nobody else's program or place in the order.
+**Programs**
+- A program is refused as broken or overlong exactly when it breaks the rules above, and any other
+  makes just the strokes and the turn that its commands say. [src/meaning.stet](src/meaning.stet)
+  has those rules in full. Finding the program in a request's line, and an error's column and
+  wording, are only tested.
+- A refused program changes nothing. A working one is taken, unless the drawing has no room for it.
+  Being refused as `busy` or `unsaved` is only tested.
+
+**The drawing**
+- Each stretch begins exactly where the previous one ends, facing the same way, and its points are
+  those that a mirror works out by the rule above. The table of sines is only tested.
+- An edit replaces the editor's program in the drawing that watchers, `show` and `picture` read, and
+  changes nobody else's program or place in the order.
 - Of the stretches already there, an edit puts its editor's name on just those whose start it moves.
-- A mirror that applies the updates is the same as a complete redraw, however many edits it missed,
-  and it isn't sent the shape of an unchanged stretch again.
 - A stretch's hits are exactly the stars and ponds that some point of its line is on, where it now
-  lies. The club wins exactly when every star is hit and no pond is.
+  lies. The score counts each once, and the club wins exactly when every star is hit and no pond is.
+
+**Every change to the saved data, including any that's added later**
+- A program is only written by a change that's made in its owner's name, and a move is only put down
+  to the child who made it. That a token gives the right name is only tested.
+- No stretch is removed or reordered, and the drawing that's shown has exactly the saved programs,
+  order and movers. This is proved for data that the server wrote itself, beginning with none.
+
+**Saving**
+- An edit is answered with `ok` exactly when the store has confirmed it.
+- From the rows that it saved, a restart traces the same drawing, or on another page the same
+  stretches. That the store brings those rows back is only tested.
+
+**Mirrors**
+- A mirror that applies the updates is the same as a complete redraw, however many edits it missed.
+- It gets no update for anything that it already holds. So a stretch that has only moved gets just
+  its new start, and its hits if those changed, and an unchanged one gets nothing.
+- These are about the list of updates. Writing them as lines and sending them are only tested.
+
+The proofs assume that the store's tables work as their authors say, and are about calls that don't
+panic.
+
+## What's checked as it runs
+- The store refuses a change that writes another child's program, removes or reorders a stretch, or
+  names the wrong mover, although it's proved that none does.
+- Overflow, and the depth of nested repeats. An edit that failed such a check wouldn't be saved.
 
 ## What's only tested
-- Which programs are broken or overlong, what shape the others make, and where a stroke ends. A script
-  compares these with one plain turtle that runs every child's program in turn.
-- That a token signs in the right child, and that their requests reach the proved code.
-- Writing the updates as lines, and sending them to slow watchers and to children who edit at once.
-- That a confirmed edit survives a crash, a power loss or a full disk, and comes back the same.
-- The SVG, the counts in the score, reading a page, and the largest drawing that the limits allow.
+- The whole way from a request to a mirror. A script makes random edits, spoils many of them, and
+  compares the replies, the updates and the mirrors with a reader and a turtle of its own.
+- Signing in, and that no reply depends on what a token is, nor is one logged or saved.
+- That a stretch outlasts a change of token and its child's being dropped, and that the last edit
+  from a child's connections wins.
+- The allowance of `draw`, `watch` and `picture`, slow watchers, and children who edit at once.
+- That a confirmed edit survives a crash, a power loss or a full disk.
+- The SVG, reading a page, and the largest drawing that the limits allow.
 
-Overflow is checked at run time, and the proofs are about calls that pass those checks.
+The limit on wrong tokens is the library's, and only applies to public addresses, so no test here
+reaches it.
