@@ -254,6 +254,15 @@ test "the server won't start if two children have one token" {
   })
 }
 
+test "the server won't start if two children have one name" {
+  with_server(() => {
+    send_sigterm()
+    since = checkpoint()
+    start(["TOKENS=sam:the-token-of-sam-lee,sam:the-token-of-sam-roy"])
+    expect since.exit_codes() == [2]
+  })
+}
+
 test "the server won't start with a name that isn't one word" {
   with_server(() => {
     send_sigterm()
