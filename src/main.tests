@@ -1,4 +1,5 @@
 // These tests run the real main on a simulated network, disk and clock.
+import json
 import tasks
 import server/scenarios {
   checkpoint, close, count_files_containing, power_loss, send_sigterm, set_disk_fault, start, wait,
@@ -273,6 +274,37 @@ test "the server won't start with a name that isn't one word" {
 }
 
 // ## Whose stretch it is
+
+// Restarts the server with these names and tokens, and returns whether it accepted them. The test
+// runs once for each way to write TOKENS.
+fn starts_with_club(members: [(Text, Text)]) -> Bool {
+  pairs = members.map(((name, token)) => "{name}:{token}").join(",")
+  entries = members.map(((name, token)) => "{json.quote(token)}: {json.quote(name)}").join(", ")
+
+  send_sigterm()
+  since = checkpoint()
+  start(["TOKENS=" + each(pairs, " \{{entries}}")])
+  expect since.exit_codes() is [] | [2]
+  since.exit_codes().is_empty()
+}
+
+test "in any club that's accepted, each child has a stretch of their own" {
+  // Each child after the first may have a new name, or share one with any earlier child.
+  names: List<Text> = ["sam", each("sam", "Sam"), each("sam", "Sam", "sam2")]
+  members = List.filled_by(3, i => (names[i], "the-token-of:child-{i}"))
+  with_server(() => {
+    if not starts_with_club(members) {
+      expect Set.of(names).size < 3
+      return
+    }
+
+    for i, (name, token) in members {
+      expect send(token, "hello {token}\ndraw turn {i}") == "ok {name}\nok"
+    }
+
+    for i, (_, token) in members { expect send(token, "show") == "ok turn {i}" }
+  })
+}
 
 test "a stretch outlasts a change of token" {
   with_server(() => {
