@@ -38,4 +38,4 @@ SPEC.md is a short brief, so these were decided here.
   from TOKENS. To begin a new drawing, use a new DATA folder.
 - Restarting with another page keeps the drawing, and finds its hits again.
 - The server won't start if its page has a mistake or no star, if a name isn't one printable word
-  of up to 40 bytes, or if two children have the same token.
+  of up to 40 bytes, or if two children have the same name or the same token.

@@ -6,3 +6,4 @@ limits src/main.stet
   may read $BACKUP_SENT, args
   may edit $DATA, data
   nobody may use saved_state.Tx.skip_proof
+  only src/club may use settings.Secret.expose

@@ -1,4 +1,5 @@
 // The club's members, and how a connection shows that it belongs to one of them.
+import json
 import net
 import settings
 import server/auth
@@ -24,7 +25,23 @@ pub fn from_env() -> Club {
     fail settings.invalid("TOKENS", "each name has to be one word of up to {max_name_size} bytes")
   }
 
+  if listed_tokens().size != tokens.names().size {
+    fail settings.invalid("TOKENS", "two children have the same name, so they'd share a stretch")
+  }
+
   Club { tokens }
+}
+
+// config.Tokens only keeps hashes, so this reads TOKENS again, once the library has accepted it.
+fn listed_tokens() -> List<Text> {
+  secret = settings.secret("TOKENS") else panic("TOKENS is set")
+  text = Str(secret.expose())
+  if text.trim().starts_with("\{") {
+    names = json.try_decode<Map<Text, Text>>(text) else panic("TOKENS maps tokens to names")
+    return names.keys()
+  }
+
+  text.split(',').map(pair => pair.cut(':').1 else panic("TOKENS has name:token pairs"))
 }
 
 // A child who has given their token. Only `sign_in` makes one. A change that's made by `author` is
