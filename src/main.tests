@@ -306,6 +306,13 @@ test "in any club that's accepted, each child has a stretch of their own" {
   })
 }
 
+test "a token that's short enough to guess isn't accepted" {
+  token: Text = each("7319", "0123456789abcde", "0123456789abcdef")
+  with_server(() => {
+    expect starts_with_club([("bo", "bo-0123456789abcdef"), ("ann", token)]) == (token.size >= 16)
+  })
+}
+
 test "a stretch outlasts a change of token" {
   with_server(() => {
     arrive(["ann", "bo"])
