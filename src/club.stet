@@ -51,6 +51,9 @@ pub check Child { pub name: Name, pub author: rules.Actor<Text> }
 pub type SignInError = wrong_token | try_later
 
 pub fn Club.sign_in(self, socket: net.Conn, token: Str) -> Child {
+  // **Too long to guess.** A short token signs nobody in, whatever TOKENS says.
+  claim if succeeds { token.size >= 16 }
+
   match auth_throttle.verify_token_text(socket, token, @tokens) {
     :valid(name) => Child {
       name: Name.of(name) else panic("names are checked at startup"),
