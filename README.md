@@ -5,7 +5,8 @@ commands, which starts where the previous child's ends, so every edit swings the
 when the line passes through every star and touches no pond.
 
 ## Run it
-Give each child a name and a secret token, such as one from `openssl rand -hex 16`.
+Give each child a name of their own and a random token, such as one from `openssl rand -hex 16`. A
+token has at least 16 bytes. Nothing limits how fast someone can guess, so don't make them up.
 
     stet build
     TOKENS=ann:ann-0123456789abcdef,bo:bo-0123456789abcdef tmp/main --listen 127.0.0.1:9000
@@ -134,6 +135,3 @@ panic.
 - The allowance of `draw`, `watch` and `picture`, slow watchers, and children who edit at once.
 - That a confirmed edit survives a crash, a power loss or a full disk.
 - The SVG, reading a page, and the largest drawing that the limits allow.
-
-The limit on wrong tokens is the library's, and only applies to public addresses, so no test here
-reaches it.

@@ -1,13 +1,12 @@
 // The club's members, and how a connection shows that it belongs to one of them.
 import json
-import net
 import settings
 import server/auth
-import server/auth_throttle
 import server/config
 import server/rules
 
 const max_name_size = 40
+const min_token_size = 16
 
 // A name is sent as one word of a line, and ends up on other children's screens.
 pub type Name = Text where is_name(it)
@@ -17,6 +16,10 @@ fn is_name(text: Str) -> Bool {
     and text.chars.all(c => not (c.is_space() or c.is_unsafe_to_print()))
 }
 
+// A token's length is all that stops guessing. server/auth_throttle wouldn't help, since it doesn't
+// limit a private network.
+fn is_token(text: Str) -> Bool { text.size >= min_token_size }
+
 pub type Club { tokens: config.Tokens }
 
 pub fn from_env() -> Club {
@@ -25,7 +28,12 @@ pub fn from_env() -> Club {
     fail settings.invalid("TOKENS", "each name has to be one word of up to {max_name_size} bytes")
   }
 
-  if listed_tokens().size != tokens.names().size {
+  listed = listed_tokens()
+  if not listed.all(token => is_token(token)) {
+    fail settings.invalid("TOKENS", "each token has to have at least {min_token_size} bytes")
+  }
+
+  if listed.size != tokens.names().size {
     fail settings.invalid("TOKENS", "two children have the same name, so they'd share a stretch")
   }
 
@@ -48,25 +56,15 @@ fn listed_tokens() -> List<Text> {
 // theirs, as the store's rules see it.
 pub check Child { pub name: Name, pub author: rules.Actor<Text> }
 
-pub type SignInError = wrong_token | try_later
-
-pub fn Club.sign_in(self, socket: net.Conn, token: Str) -> Child {
+// Returns none if the token isn't anyone's.
+pub fn Club.sign_in(self, token: Str) -> Child? {
   // **Too long to guess.** A short token signs nobody in, whatever TOKENS says.
-  claim if succeeds { token.size >= 16 }
+  claim if result is not none { token.size >= 16 }
 
-  match auth_throttle.verify_token_text(socket, token, @tokens) {
-    :valid(name) => Child {
-      name: Name.of(name) else panic("names are checked at startup"),
-      author: @author_for(token),
-    }
-    :invalid => fail SignInError.wrong_token
-    :try_later => fail SignInError.try_later
+  if not is_token(token) { return none }
+  verified = try auth.verify_token_text(token, @tokens)
+  Child {
+    name: Name.of(verified.id) else panic("names are checked at startup"),
+    author: rules.verified_user(verified.with_stamp("")),  // There's no session for a stamp to end.
   }
-}
-
-// The throttle only gives a name, and the store needs evidence. This doesn't slow down guessing, so
-// only call it with a token that the throttle has accepted.
-fn Club.author_for(self, token: Str) -> rules.Actor<Text> {
-  verified = auth.verify_token_text(token, @tokens) else panic("the token has been checked")
-  rules.verified_user(verified.with_stamp(""))  // There's no session for a stamp to end.
 }

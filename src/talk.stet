@@ -34,12 +34,8 @@ pub fn handle_connection(edit connection: listener.Connection, members: Club) {
   ["hello", token] = hello.words().list()
     else return connection.send("error hello begin with hello and your token\n")
 
-  child = members.sign_in(connection.socket, token) catch reason {
-    return connection.send(match reason {
-      :wrong_token => "error token that isn't anyone's token\n"
-      :try_later => "error busy too many wrong tokens, so try again later\n"
-    })
-  }
+  child =
+    members.sign_in(token) else return connection.send("error token that isn't anyone's token\n")
 
   connection.send("ok {child.name}\n")
   serve_child(edit connection, child)
