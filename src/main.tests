@@ -264,6 +264,15 @@ test "the server won't start if two children have one name" {
   })
 }
 
+test "the server won't start if TOKENS has a space in place of a comma" {
+  with_server(() => {
+    send_sigterm()
+    since = checkpoint()
+    start(["TOKENS=ann:ann-0123456789abcdef bo:bo-0123456789abcdef"])
+    expect since.exit_codes() == [2]
+  })
+}
+
 test "the server won't start with a name that isn't one word" {
   with_server(() => {
     send_sigterm()
