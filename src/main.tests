@@ -322,6 +322,25 @@ test "a token that's short enough to guess isn't accepted" {
   })
 }
 
+fn check_signs_in_if_accepted(token: Str) {
+  with_server(() => {
+    if starts_with_club([("ann", token)]) {
+      expect send("ann", "hello {token}") == "ok ann"
+    } else {
+      expect token.size > 1_000 or not token.bytes.all(byte => byte.is_letter() or byte.is_digit())
+    }
+  })
+}
+
+test "a token that's accepted can sign in, whatever is in it" {
+  odd = Char(u8(each(1..=0xa0)))
+  check_signs_in_if_accepted("0123456789{odd}abcdef")
+}
+
+test "a token that's accepted can sign in, however long it is" {
+  check_signs_in_if_accepted("x".repeat(each(1_000, 1_001, 1_018, 1_019, 16_384)))
+}
+
 test "a stretch outlasts a change of token" {
   with_server(() => {
     arrive(["ann", "bo"])
