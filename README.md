@@ -6,7 +6,8 @@ when the line passes through every star and touches no pond.
 
 ## Run it
 Give each child a name of their own and a random token, such as one from `openssl rand -hex 16`. A
-token has at least 16 bytes. Nothing limits how fast someone can guess, so don't make them up.
+token is one word of 16 to 1,000 bytes. Nothing limits how fast someone can guess, so don't make
+them up.
 
     stet build
     TOKENS=ann:ann-0123456789abcdef,bo:bo-0123456789abcdef tmp/main --listen 127.0.0.1:9000

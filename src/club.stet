@@ -6,7 +6,11 @@ import server/config
 import server/rules
 
 const max_name_size = 40
+
+// A token's length is all that stops guessing. server/auth_throttle wouldn't help, since it doesn't
+// limit a private network.
 const min_token_size = 16
+pub const max_token_size = 1_000
 
 // A name is sent as one word of a line, and ends up on other children's screens.
 pub type Name = Text where is_name(it)
@@ -16,9 +20,10 @@ fn is_name(text: Str) -> Bool {
     and text.chars.all(c => not (c.is_space() or c.is_unsafe_to_print()))
 }
 
-// A token's length is all that stops guessing. server/auth_throttle wouldn't help, since it doesn't
-// limit a private network.
-fn is_token(text: Str) -> Bool { text.size >= min_token_size }
+// A token is sent as one word of a line too.
+fn is_token(text: Str) -> Bool {
+  min_token_size <= text.size <= max_token_size and not text.chars.any(c => c.is_space())
+}
 
 pub type Club { tokens: config.Tokens }
 
@@ -30,7 +35,10 @@ pub fn from_env() -> Club {
 
   listed = listed_tokens()
   if not listed.all(token => is_token(token)) {
-    fail settings.invalid("TOKENS", "each token has to have at least {min_token_size} bytes")
+    fail settings.invalid(
+      "TOKENS",
+      "each token has to be one word of {min_token_size} to {max_token_size} bytes",
+    )
   }
 
   if listed.size != tokens.names().size {

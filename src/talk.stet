@@ -12,7 +12,7 @@ import ./state { database }
 import ./svg
 import ./watching { Watcher }
 
-const max_hello_size = 1_024
+const max_hello_size = club.max_token_size + 24     // with room for the word before a token
 const max_line_size = program.max_source_size + 96  // with room for the word before a program
 
 // Each child's allowance of the requests that cost the most, over all of their connections.
