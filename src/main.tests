@@ -99,6 +99,13 @@ test "nothing runs without a right token" {
   })
 }
 
+test "a first line that's too long is told why the connection closes" {
+  with_server(() => {
+    reply = write_bytes("ann", "draw " + "forward 1 ".repeat(200) + "\n", 1s)
+    expect reply.bytes() == "error hello begin with hello and your token\n" and reply.is_closed()
+  })
+}
+
 // Ann types her token in every wrong place, while Bo watches and asks for all that he can. Returns
 // everything that anyone was sent.
 fn replies_when_anns_token_is(secret: Str) -> List<Text> {
