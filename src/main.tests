@@ -106,6 +106,19 @@ test "a first line that's too long is told why the connection closes" {
   })
 }
 
+test "a bad request of any length gets one error, at every stage of a connection" {
+  stage = each("new", "signed in", "watching")
+  line = each("", "hello ", "draw ", "show ").pad_end(each(0, 1_024, 1_025, 4_096, 4_097), 'x')
+  with_server(() => {
+    if stage != "new" { arrive(["ann"]) }
+    if stage == "watching" { _ = send("ann", "watch") }
+
+    reply = write_bytes("ann", "{line}\n", 1s)
+    expect reply.bytes().starts_with("error ") and reply.bytes().count(byte => byte == '\n') == 1
+    expect reply.is_closed() == (stage == "new")
+  })
+}
+
 // Ann types her token in every wrong place, while Bo watches and asks for all that he can. Returns
 // everything that anyone was sent.
 fn replies_when_anns_token_is(secret: Str) -> List<Text> {
