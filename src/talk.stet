@@ -28,10 +28,9 @@ pub const options: listener.Options = listener.Options {
 
 pub fn handle_connection(edit connection: listener.Connection, members: Club) {
   connection.mark_idle()  // A shutdown doesn't wait for a connection that is between requests.
-  hello = connection.read_line(max_hello_size).utf8_lossy()
 
   // Any other first line closes the connection, since the client may be speaking another protocol.
-  ["hello", token] = hello.words().list()
+  token = read_hello(edit connection)
     else return connection.send("error hello begin with hello and your token\n")
 
   child =
@@ -39,6 +38,13 @@ pub fn handle_connection(edit connection: listener.Connection, members: Club) {
 
   connection.send("ok {child.name}\n")
   serve_child(edit connection, child)
+}
+
+// Returns the token, or none if the line isn't a hello.
+fn read_hello(edit connection: listener.Connection) -> Text? {
+  line = connection.read_line(max_hello_size).utf8_lossy() catch :too_long { return none }
+  ["hello", token] = line.words().list() else return none
+  token
 }
 
 type Request = draw(source: Text) | show(name: Text?) | watch | picture | bye
