@@ -1,10 +1,12 @@
 """Starts the built server, and talks to it as README.md says to."""
 import contextlib
 import os
+import resource
 import socket
 import subprocess
 
 PORT = int(os.environ["PORT"])
+OPEN_FILES = 1024  # This is a common limit, and decides how many connections the server takes.
 
 
 def token(name):
@@ -20,6 +22,7 @@ def server(names, marks):
         [os.environ["PROGRAM"], "--listen", f"127.0.0.1:{PORT}", "--page", "club.page"],
         env=dict(os.environ, DATA="data", TOKENS=",".join(f"{n}:{token(n)}" for n in names)),
         stdout=subprocess.PIPE,
+        preexec_fn=lambda: resource.setrlimit(resource.RLIMIT_NOFILE, (OPEN_FILES, OPEN_FILES)),
     )
     try:
         assert process.stdout.readline().startswith(b"listening on")
