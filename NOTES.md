@@ -30,9 +30,9 @@ SPEC.md is a short brief, so these were decided here.
 - A mark counts once in the score, however many stretches touch it. A later edit can undo a win.
 - A slow watcher skips to the latest drawing, so it sees only the last editor to move each stretch.
 - Each child can make 10 `draw`, `watch` and `picture` requests a second, after a burst of 100.
-- A child may have several connections, and the last edit wins. Once signed in, a connection can be
-  silent for ever, and a bad request doesn't close it. Signing in or finishing a line can take two
-  minutes.
+- A child may have 8 connections, and the last edit wins. A ninth gets `error busy`, and is closed.
+- Once signed in, a connection can be silent for ever, and a bad request doesn't close it. Signing in
+  or finishing a line can take two minutes. It's closed if the server waits a minute for it to read.
 - Watching needs a token too. A projector can have its own, and gets no stretch unless it draws.
 - A stretch belongs to a name, so it outlasts a change of token, and stays if its child is dropped
   from TOKENS. To begin a new drawing, use a new DATA folder.

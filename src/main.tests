@@ -231,6 +231,34 @@ test "a child's connections share an allowance, which grows back by ten a second
   })
 }
 
+test "a child has eight connections, and gets one back however it ends" {
+  ending = each("bye", "dropped", "unfinished line", "unread updates")
+  with_server(() => {
+    for i in 0..8 { sign_in("ann {i}", "ann") }
+    refusal = "error busy you have 8 connections, so close one"
+    reply = write_bytes("ninth", "hello ann-0123456789abcdef\ndraw turn 1\n", 1s)
+    expect reply.bytes() == "{refusal}\n" and reply.is_closed()
+
+    arrive(["bo"])
+    match ending {
+      "bye" => expect send("ann 0", "bye") == "ok"
+      "dropped" => close("ann 0")
+      "unfinished line" => _ = write_bytes("ann 0", "draw forw", 1s)
+      else => {
+        _ = send("ann 0", "watch")
+        for length in 100..110 {
+          expect send("bo", "draw repeat 2500 [forward {length}]") == "ok"
+        }
+      }
+    }
+
+    wait(3m)
+    sign_in("another", "ann")
+    expect send("another", "show").starts_with("error missing")
+    expect send("one more", "hello ann-0123456789abcdef") == refusal
+  })
+}
+
 test "a shutdown doesn't wait for an idle child, or for a watcher" {
   with_server(() => {
     arrive(["ann", "bo"])

@@ -5,6 +5,7 @@ import net
 import server/listener
 import server/rate
 import server/saved_state
+import server/slots
 import ./club { Child, Club }
 import ./drawing
 import ./program { Fault }
@@ -17,6 +18,10 @@ const max_line_size = program.max_source_size + 96  // with room for the word be
 
 // Each child's allowance of the requests that cost the most, over all of their connections.
 const pace = rate.Rate { name: "draw, watch and picture", n: 10, per: 1s, burst: 100 }
+
+// A connection has one request under way at a time. So this also limits how many edits a child can
+// queue ahead of another's, and how many unread pictures they can leave in memory.
+const connections = slots.Limit { name: "a child's connections", max_per_key: 8 }
 
 pub const options: listener.Options = listener.Options {
   idle_timeout: 2m,  // This only applies until the client signs in.
@@ -36,8 +41,10 @@ pub fn handle_connection(edit connection: listener.Connection, members: Club) {
   child =
     members.sign_in(token) else return connection.send("error token that isn't anyone's token\n")
 
-  connection.send("ok {child.name}\n")
-  serve_child(edit connection, child)
+  slots.try_run(connections, child.name, () => serve_child(edit connection, child))
+    else connection.send(
+      "error busy you have {connections.max_per_key} connections, so close one\n"
+    )
 }
 
 // Returns the token, or none if the line isn't a hello.
@@ -63,6 +70,7 @@ fn parse_request(line: Str) -> Request? {
 }
 
 fn serve_child(edit connection: listener.Connection, child: Child) {
+  connection.send("ok {child.name}\n")
   connection.idle_timeout = forever  // A child may think for long. TCP keepalive drops a dead peer.
   var watcher: Watcher? = none
   loop {
