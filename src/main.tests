@@ -190,6 +190,16 @@ test "a program that can't be saved leaves the last one in place" {
   })
 }
 
+test "replies and updates aren't held back while a later edit is saved" {
+  with_server(() => {
+    arrive(["ann"])
+    _ = send("ann", "watch")
+    set_disk_fault(:slow(1s))
+    expect send("ann", "draw turn 1\ndraw turn 2")
+      == "ok\nstretch 1 0 0 0 ann ann 1\nscore 0 1 0 playing"
+  })
+}
+
 test "a child who floods the server is slowed down, and the others aren't" {
   with_server(() => {
     arrive(["ann", "bo"])
