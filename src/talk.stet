@@ -84,7 +84,10 @@ fn serve_child(edit connection: listener.Connection, child: Child) {
       some(:draw(_) | :watch | :picture) if not rate.spend(pace, child.name, 1) => {
         "error busy that's too many requests, so wait a second"
       }
-      some(:draw(source)) => draw(child, source)
+      some(:draw(source)) => {
+        connection.flush()  // Otherwise earlier replies would wait for this save.
+        draw(child, source)
+      }
       some(:show(name)) => show(name else child.name)
       some(:watch) => {
         connection.send("ok\n")
@@ -138,6 +141,7 @@ fn show(name: Str) -> Text {
 }
 
 fn render_picture(edit connection: listener.Connection) -> Text {
+  connection.flush()  // Otherwise earlier replies would wait for this one.
   picture = database.state().picture()
   connection.reserve_memory(svg.memory_needed(picture))
   cores.compute(() => "ok {svg.render(picture).text()}") else fail listener.EndReason.aborted
