@@ -14,3 +14,9 @@ test "the picture shows each line, what's been hit and whose edit moved whom" {
   expect text.contains("translate(5.00,-20.00) rotate(90)")
   expect text.contains("Stars: 1 of 2. Ponds: 1.")
 }
+
+test "a pond that's inside a star can be seen" {
+  text = render(Drawing(page.parse("star 0 100 60\npond 30 100 10"))).text()
+  (_, over_the_star) = text.cut_text("<polygon")
+  expect over_the_star?.contains("<circle cx='30' cy='-100' r='10'") == true
+}
