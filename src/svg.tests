@@ -20,3 +20,28 @@ test "a pond that's inside a star can be seen" {
   (_, over_the_star) = text.cut_text("<polygon")
   expect over_the_star?.contains("<circle cx='30' cy='-100' r='10'") == true
 }
+
+// These are close together, so that they often overlap.
+type Disc { kind: page.Kind, x: Int where 0 <= it <= 40, radius: Int where 1 <= it <= 40 }
+
+// Where a mark first appears in the file. What comes later is painted over it.
+fn layer_of(mark: Mark, text: Str) -> Int {
+  shape = if mark.kind is :star { star(mark, false) } else { pond(mark, false) }
+  text.find_bytes(shape.text()) else panic("every mark is painted")
+}
+
+test "no star is painted over any of a pond, or all of another star" (discs: [Disc]) {
+  marks = discs.map(disc => Mark { kind: disc.kind, x: disc.x, y: 0, radius: disc.radius })
+  text = render(Drawing(page.Page { marks })).text()
+  layers = marks.map(mark => (layer_of(mark, text), mark))
+  for (low, under) in layers {
+    for (high, over) in layers {
+      if high <= low or over.kind is :pond { continue }
+      apart = (over.x - under.x).abs()
+      match under.kind {
+        :pond => expect apart > over.radius + under.radius
+        :star => expect apart + under.radius > over.radius
+      }
+    }
+  }
+}
