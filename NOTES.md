@@ -28,6 +28,7 @@ SPEC.md is a short brief, so these were decided here.
 - The edge of a star or a pond counts as a hit, and so does a dot made by `forward 0`. A stretch that
   only turns hits nothing.
 - A mark counts once in the score, however many stretches touch it. A later edit can undo a win.
+- Marks may overlap. The picture puts a pond over a star, and otherwise the smaller on top.
 - A slow watcher skips to the latest drawing, so it sees only the last editor to move each stretch.
 - Each child can make 10 `draw`, `watch` and `picture` requests a second, after a burst of 100.
 - A child may have 8 connections, and the last edit wins. A ninth gets `error busy`, and is closed.

@@ -14,7 +14,11 @@ pub fn memory_needed(picture: Drawing) -> Int {
 // Returns an SVG file that's all on one line.
 pub fn render(picture: Drawing) -> Html {
   var ponds = List<Html>(), stars = List<Html>(), lines = List<Html>(), labels = List<Html>()
-  for i, mark in picture.page.marks {
+
+  // Where marks overlap, a pond goes over a star, and otherwise the smaller goes on top.
+  marks = picture.page.marks
+  for i in List.filled_by(marks.size, i => i).sorted_by(i => -marks[i].radius) {
+    mark = marks[i]
     match mark.kind {
       :pond => ponds.push(pond(mark, picture.is_hit(i)))
       :star => stars.push(star(mark, picture.is_hit(i)))
@@ -31,7 +35,7 @@ pub fn render(picture: Drawing) -> Html {
   (width, height) = (2 * half_width, 2 * half_height)
   paper: Html =
     "<rect x='{-half_width}' y='{-half_height}' width='{width}' height='{height}' fill='#f3f8e6'/>"
-  content: Html = "{paper}{ponds}{stars}{lines}{labels}{turtle(picture)}{caption(picture)}"
+  content: Html = "{paper}{stars}{ponds}{lines}{labels}{turtle(picture)}{caption(picture)}"
   "<svg xmlns='http://www.w3.org/2000/svg' viewBox='{corner} {width} {height}' font-family='sans-serif'>{content}</svg>"
 }
 

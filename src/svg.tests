@@ -38,9 +38,9 @@ test "no star is painted over any of a pond, or all of another star" (discs: [Di
     for (high, over) in layers {
       if high <= low or over.kind is :pond { continue }
       apart = (over.x - under.x).abs()
-      match under.kind {
-        :pond => expect apart > over.radius + under.radius
-        :star => expect apart + under.radius > over.radius
+      expect match under.kind {
+        :pond => apart > over.radius + under.radius
+        :star => apart + under.radius > over.radius
       }
     }
   }
