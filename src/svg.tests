@@ -1,3 +1,4 @@
+import ./club
 import ./program
 
 test "the picture shows each line, what's been hit and whose edit moved whom" {
@@ -45,3 +46,15 @@ test "no star is painted over any of a pond, or all of another star" (discs: [Di
     }
   }
 }
+
+// The name is on its own stretch, and on one that it has moved.
+fn picture_with(name: club.Name) -> Text {
+  var picture = Drawing(page.Page { marks: [] })
+  for (editor, source) in [(name[..], ""), ("bo", ""), (name[..], "turn 1")] {
+    _ = picture.draw(editor, program.compile(source))
+  }
+
+  render(picture).text()
+}
+
+expect not picture_with("ann\u{ffff}").contains("\u{ffff}")
