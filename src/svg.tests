@@ -58,3 +58,12 @@ fn picture_with(name: club.Name) -> Text {
 }
 
 expect not picture_with("ann\u{ffff}").contains("\u{ffff}")
+
+// XML allows every character above the ones that are tried here.
+test "whatever is in a name, the picture only has characters that XML allows" {
+  for code in 0..=0xffff {
+    c = Char.of(u32(code)) else continue
+    name = club.Name.of("{c}") else continue
+    expect picture_with(name).chars.all(shown => shown is ' '..='\u{fffd}')
+  }
+}
