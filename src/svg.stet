@@ -72,8 +72,14 @@ fn line(stretch: Stretch, color: Str) -> Html {
 fn label(stretch: Stretch, color: Str) -> Html {
   (x, y) = coordinates(stretch.start.point)
   mover = if stretch.moved_by == stretch.owner { "" } else { " (moved by {stretch.moved_by})" }
+  words = for_xml("{stretch.owner}{mover}")
   dot: Html = "<circle cx='{x}' cy='{y}' r='4' fill='{color}'/>"
-  "{dot}<text x='{x}' y='{y}' dx='7' dy='-7' font-size='12' fill='{color}'>{stretch.owner}{mover}</text>"
+  "{dot}<text x='{x}' y='{y}' dx='7' dy='-7' font-size='12' fill='{color}'>{words}</text>"
+}
+
+// A name may have these two characters, which XML has no way to write.
+fn for_xml(text: Str) -> Text {
+  text.replace("\u{fffe}", "\u{fffd}").replace("\u{ffff}", "\u{fffd}")
 }
 
 // An arrowhead shows where the next child would begin, and which way they'd face.
