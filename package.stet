@@ -7,3 +7,4 @@ limits src/main.stet
   may edit $DATA, data
   nobody may use saved_state.Tx.skip_proof
   only src/club may use settings.Secret.expose
+  only src/club may use server/auth, rules.verified_user

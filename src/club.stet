@@ -69,6 +69,13 @@ pub fn Club.sign_in(self, token: Str) -> Child? {
   // **Too long to guess.** A short token signs nobody in, whatever TOKENS says.
   claim if result is not none { token.size >= 16 }
 
+  // **The token's owner.** A child has the name that the library found for their token.
+  claim if result is some(child) {
+    any auth.verify_token_text(given, _) returned some(found) {
+      given == token and found.id == child.name
+    }
+  }
+
   if not is_token(token) { return none }
   verified = try auth.verify_token_text(token, @tokens)
   Child {

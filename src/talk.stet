@@ -114,6 +114,10 @@ fn draw(child: Child, source: Str) -> Text {
   // **Not lost.** A child is told `ok` exactly when the store has confirmed their edit.
   claim (result == "ok") == (saved_state.Database.change returned _)
 
+  // That edit is of just the program that they sent, and wasn't refused.
+  claim before state.State.draw(_, _, drawn) { drawn == source }
+  claim if result == "ok" { state.State.draw returned _ }
+
   database.change(child.author, (state, tx) => state.draw(tx, source)) catch e {
     return match e {
       Fault(fault) => "error {fault}"
