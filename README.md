@@ -85,6 +85,10 @@ cosine to six places first, and your points will be exactly the server's. The st
 HEADING + TURN.
 
 ## What's proved
+**Signing in**
+- A token of under 16 bytes signs nobody in, and a child gets the name that the library finds for
+  their token. Reading TOKENS is only tested.
+
 **Programs**
 - A program is refused as broken or overlong exactly when it breaks the rules above, and any other
   makes just the strokes and the turn that its commands say. [src/meaning.stet](src/meaning.stet)
@@ -96,20 +100,21 @@ HEADING + TURN.
 **The drawing**
 - Each stretch begins exactly where the previous one ends, facing the same way, and its points are
   those that a mirror works out by the rule above. The table of sines is only tested.
-- An edit replaces the editor's program in the drawing that watchers, `show` and `picture` read, and
-  changes nobody else's program or place in the order.
+- An edit replaces the editor's program in the server's drawing, and changes nobody else's program
+  or place in the order. That watchers, `show` and `picture` read that drawing is only tested.
 - Of the stretches already there, an edit puts its editor's name on just those whose start it moves.
 - A stretch's hits are exactly the stars and ponds that some point of its line is on, where it now
   lies. The score counts each once, and the club wins exactly when every star is hit and no pond is.
 
 **Every change to the saved data, including any that's added later**
 - A program is only written by a change that's made in its owner's name, and a move is only put down
-  to the child who made it. That a token gives the right name is only tested.
+  to the child who made it. That a child's changes are made in their own name is only tested.
 - No stretch is removed or reordered, and the drawing that's shown has exactly the saved programs,
   order and movers. This is proved for data that the server wrote itself, beginning with none.
 
 **Saving**
-- An edit is answered with `ok` exactly when the store has confirmed it.
+- An edit's reply is `ok` exactly when the store has confirmed it, and that edit is of the program as
+  it was found in the request. Sending the reply is only tested.
 - From the rows that it saved, a restart traces the same drawing, or on another page the same
   stretches. That the store brings those rows back is only tested.
 
@@ -117,7 +122,8 @@ HEADING + TURN.
 - A mirror that applies the updates is the same as a complete redraw, however many edits it missed.
 - It gets no update for anything that it already holds. So a stretch that has only moved gets just
   its new start, and its hits if those changed, and an unchanged one gets nothing.
-- These are about the list of updates. Writing them as lines and sending them are only tested.
+- These are about the list of updates. Noticing that they're due, writing them as lines and sending
+  them are only tested.
 
 The proofs assume that the store's tables work as their authors say, and are about calls that don't
 panic.
@@ -130,7 +136,9 @@ panic.
 ## What's only tested
 - The whole way from a request to a mirror. A script makes random edits, spoils many of them, and
   compares the replies, the updates and the mirrors with a reader and a turtle of its own.
-- Signing in, and that no reply depends on what a token is, nor is one logged or saved.
+- That in a club that's accepted, each child can sign in and has a stretch of their own.
+- That no reply depends on what a token is, nor is one logged or saved.
+- That a crowd of waiting connections, a child's or a stranger's, keeps no other child out.
 - That a stretch outlasts a change of token and its child's being dropped, and that the last edit
   from a child's connections wins.
 - The allowance of `draw`, `watch` and `picture`, slow watchers, and children who edit at once.
