@@ -9,11 +9,9 @@ SPEC.md is a short brief, so these were decided here.
 - **What if an edit swings someone into a pond, or off the page?** It's accepted, and the hit is
   shown. Otherwise a later child's stretch could forbid an earlier child's edit.
 - **What's overlong?** A program of over 4,000 bytes, or one that takes over 5,000 commands to run.
-- **Are long tokens all right for children?** They need 16 bytes, and wrong guesses aren't limited.
-  Short PINs would need a lockout, with which one child could shut another out.
-- **Are 8 connections for each child enough?** The limit stops one child from taking them all.
-- **Should the leader be able to clear a stretch?** Nobody can. The way round is to give that name a
-  new token, restart and draw `turn 0`, but it keeps one of the 64 places.
+- **What if the last place goes while a child with no stretch has a trial?** `preview` gets
+  `error full`, as `keep` does, since there's no such picture. `aim` still answers, with or without a
+  trial, as if there were a place at the end.
 
 ## What must always hold
 1. My stretch begins exactly where the one before it ends, facing the same way.
@@ -26,11 +24,19 @@ SPEC.md is a short brief, so these were decided here.
 7. Once I'm told that my program is in, it isn't lost.
 8. My token is never sent to anyone, logged or saved.
 9. Another child can't keep me out by leaving connections open.
+10. When `keep` says `ok`, my edit did exactly what my `try` said, even if others were editing at
+    that moment.
+11. Trying, previewing and aiming change nothing that anyone else can see, and nothing that's saved.
 
 ## Other rules
-- A `draw` with no commands is refused. To leave a stretch empty, draw `turn 0`.
+- A `draw` or a `try` with no commands is refused. To leave a stretch empty, draw `turn 0`.
+- Nobody may clear another's stretch, the leader included.
+- A stale trial can still be previewed and aimed from, and neither makes it fresh. It can be kept if
+  the drawing changes again so that its reply is true once more.
+- A `draw` or a `keep` on one of a child's connections doesn't end the trial on another.
+- `aim` doesn't check that a program has room for the two commands that it gives.
 - Pen commands can be in either case, with spaces or tabs between them. Requests and names have to
-  match exactly, and `draw` and `show` need a space after them, not a tab.
+  match exactly, and `draw`, `try`, `aim` and `show` need a space after them, not a tab.
 - After `hello`, any line of over 4,096 bytes gets `error overlong`.
 - A number can begin with `+` or `-`, and has to fit in 64 bits. A repeat's count can't be negative.
 - The edge of a star or a pond counts as a hit, and so does a dot made by `forward 0`. A stretch that
@@ -38,10 +44,12 @@ SPEC.md is a short brief, so these were decided here.
 - A mark counts once in the score, however many stretches touch it. A later edit can undo a win.
 - Marks may overlap. The picture puts a pond over a star, and otherwise the smaller on top.
 - A slow watcher skips to the latest drawing, so it sees only the last editor to move each stretch.
-- Each child can make 10 `draw`, `watch` and `picture` requests a second, after a burst of 100.
+- Each child can make 10 requests a second, after a burst of 100, counting `draw`, `try`, `preview`,
+  `aim`, `keep`, `watch` and `picture` together, even those that are refused for another reason.
 - A child may have 8 connections, and the last edit wins. A ninth gets `error busy`, and is closed.
 - Once signed in, a connection can be silent for ever, and a bad request doesn't close it. Signing in
   or finishing a line can take two minutes. It's closed if the server waits a minute for it to read.
+- Wrong guesses at a token aren't limited, since one child could use a lockout to shut another out.
 - Watching needs a token too. A projector can have its own, and gets no stretch unless it draws.
 - A stretch belongs to a name, so it outlasts a change of token, and stays if its child is dropped
   from TOKENS. To begin a new drawing, use a new DATA folder.
