@@ -173,6 +173,12 @@ pub fn Drawing.is_hit(self, mark: Int) -> Bool {
   @stretches.any(stretch => stretch.hits.any(hit => hit == mark))
 }
 
+// Returns the owner of the first stretch that touches a mark.
+pub fn Drawing.first_to_hit(self, mark: Size) -> Name? {
+  place = try @stretches.find_where(stretch => stretch.hits.has(mark))
+  @stretches[place].owner
+}
+
 spec fn Drawing.is_hit_as(self, kind: page.Kind, mark: Int) -> Bool {
   0 <= mark < @page.marks.size and @page.marks[mark].kind == kind and any stretch in @stretches {
     any hit in stretch.hits { hit == mark }

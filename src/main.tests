@@ -78,7 +78,7 @@ test "draw with no commands doesn't erase a child's work" {
     arrive(["ann"])
     expect send("ann", "draw forward 10") == "ok"
     expect send("ann", each("draw", "draw  "))
-      == "error request expected draw COMMANDS, show, watch, picture or bye"
+      == "error request expected draw COMMANDS, try COMMANDS, show, watch, picture or bye"
     expect send("ann", "show") == "ok forward 10"
   })
 }
@@ -582,5 +582,50 @@ test "whatever fails, an edit and its swing are kept whole or not at all, and a 
     now = complete_redraw()
     expect now == after or (now == before and reply != "ok")
     if reply.starts_with("error unsaved") { expect now == before }
+  })
+}
+
+// ## Trials
+
+test "a try says what a draw would do, and nobody else sees it" {
+  with_server(() => {
+    arrive(["ann", "bo"])
+    for child in ["ann", "bo"] { expect send(child, "draw forward 100") == "ok" }
+    before = Mirror(send("bo", "watch"))
+
+    expect send("ann", "try forward 100 turn 90 forward 50")
+      == "ok score 0 1 1 playing; end 50 100 90; moves 1; -star 1 bo; +pond 2 bo"
+    expect send("bo", "try forward 50") == "ok score 1 1 0 won; end 0 150 0; moves 0"
+    expect send("ann", "show") == "ok forward 100"
+    expect complete_redraw() == before
+  })
+}
+
+// Restarts the server with 63 more children, who leave one place in the drawing.
+fn leave_one_place() {
+  names = List.filled_by(63, i => "child{i}")
+  start([tokens + names.map(name => ",{name}:{name}-0123456789abcdef").join("")])
+  for name in names {
+    expect send(name, "hello {name}-0123456789abcdef\ndraw forward 1\nbye") == "ok {name}\nok\nok"
+  }
+}
+
+const full = "error full the drawing already has 64 stretches"
+
+test "a try reserves no place, and refuses what a draw would with the same error" {
+  with_server(() => {
+    leave_one_place()
+    arrive(["ann", "bo"])
+    expect send("ann", "try turn 5") == "ok score 0 1 0 playing; end 0 63 5; moves 0"
+    expect send("bo", "draw turn 0") == "ok"
+    expect send("ann", "try turn 5") == full
+    expect send("bo", "try turn 5") == "ok score 0 1 0 playing; end 0 63 5; moves 0"
+
+    long = "turn 1 ".repeat(572)
+    sources: List<Text> = ["", "turn 5", "  turn 5 ]", "repeat 9999 [turn 1]", long, long + long]
+    for source in sources {
+      refusal = send("ann", "draw {source}")
+      expect refusal.starts_with("error ") and send("ann", "try {source}") == refusal
+    }
   })
 }

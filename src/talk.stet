@@ -11,13 +11,15 @@ import ./drawing
 import ./program { Fault }
 import ./state { database }
 import ./svg
+import ./trying { Trial }
 import ./watching { Watcher }
+import ./wire
 
 const max_hello_size = club.max_token_size + 24     // with room for the word before a token
 const max_line_size = program.max_source_size + 96  // with room for the word before a program
 
 // Each child's allowance of the requests that cost the most, over all of their connections.
-const pace = rate.Rate { name: "draw, watch and picture", n: 10, per: 1s, burst: 100 }
+const pace = rate.Rate { name: "a child's costly requests", n: 10, per: 1s, burst: 100 }
 
 // A connection has one request under way at a time. So this also limits how many edits a child can
 // queue ahead of another's, and how many unread pictures they can leave in memory.
@@ -54,13 +56,20 @@ fn read_hello(edit connection: listener.Connection) -> Text? {
   token
 }
 
-type Request = draw(source: Text) | show(name: Text?) | watch | picture | bye
+type Request =
+  | draw(source: Text)
+  | try_out(source: Text)
+  | show(name: Text?)
+  | watch
+  | picture
+  | bye
 
 fn parse_request(line: Str) -> Request? {
   (verb, rest) = line.trim().cut(' ')
   match (verb, rest) {
     // A `draw` by itself is likelier to be a slip than a wish to erase the child's work.
     ("draw", some(source)) => :draw(source.trim())
+    ("try", some(source)) => :try_out(source.trim())
     ("show", _) => :show(rest.map(name => name.trim()))
     ("watch", none) => :watch
     ("picture", none) => :picture
@@ -68,6 +77,9 @@ fn parse_request(line: Str) -> Request? {
     else => none
   }
 }
+
+// Whether a request comes out of its child's allowance.
+fn Request.is_costly(self) -> Bool { not (self is :show(_) | :bye) }
 
 fn serve_child(edit connection: listener.Connection, child: Child) {
   connection.send("ok {child.name}\n")
@@ -81,13 +93,14 @@ fn serve_child(edit connection: listener.Connection, child: Child) {
     }
 
     reply: Text = match parse_request(line.utf8_lossy()) {
-      some(:draw(_) | :watch | :picture) if not rate.spend(pace, child.name, 1) => {
+      some(request) if request.is_costly() and not rate.spend(pace, child.name, 1) => {
         "error busy that's too many requests, so wait a second"
       }
       some(:draw(source)) => {
         connection.flush()  // Otherwise earlier replies would wait for this save.
         draw(child, source)
       }
+      some(:try_out(source)) => try_out(edit connection, child, source)
       some(:show(name)) => show(name else child.name)
       some(:watch) => {
         connection.send("ok\n")
@@ -96,7 +109,7 @@ fn serve_child(edit connection: listener.Connection, child: Child) {
       }
       some(:picture) => render_picture(edit connection)
       some(:bye) => return connection.send("ok\n")
-      none => "error request expected draw COMMANDS, show, watch, picture or bye"
+      none => "error request expected draw COMMANDS, try COMMANDS, show, watch, picture or bye"
     }
 
     connection.send("{reply}\n")
@@ -108,6 +121,8 @@ fn read_request_line(edit connection: listener.Connection, edit watcher: Watcher
   connection.mark_idle()
   connection.read_line(max_line_size)
 }
+
+const full_reply: Text = "error full the drawing already has {drawing.max_stretches} stretches"
 
 // Returns the reply, which is only `ok` once the program is on disk.
 fn draw(child: Child, source: Str) -> Text {
@@ -121,7 +136,7 @@ fn draw(child: Child, source: Str) -> Text {
   database.change(child.author, (state, tx) => state.draw(tx, source)) catch e {
     return match e {
       Fault(fault) => "error {fault}"
-      drawing.Full(_) => "error full the drawing already has {drawing.max_stretches} stretches"
+      drawing.Full(_) => full_reply
       error.Error(failure) => report_failed_save(failure)
     }
   }
@@ -149,6 +164,19 @@ fn render_picture(edit connection: listener.Connection) -> Text {
   picture = database.state().picture()
   connection.reserve_memory(svg.memory_needed(picture))
   cores.compute(() => "ok {svg.render(picture).text()}") else fail listener.EndReason.aborted
+}
+
+fn try_out(edit connection: listener.Connection, child: Child, source: Str) -> Text {
+  working = program.compile(source) catch fault { return "error {fault}" }
+  connection.flush()  // Otherwise earlier replies would wait for this one.
+  picture = database.state().picture()
+  name = child.name
+  computed = cores.compute(() => Trial(picture, name, working)) catch drawing.Full(_) {
+    return full_reply
+  }
+
+  tried = computed else fail listener.EndReason.aborted
+  "ok {wire.outcome_words(tried.outcome)}"
 }
 
 // The listener calls this whenever a connection ends, unless handle_connection returned normally.

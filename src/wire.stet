@@ -1,8 +1,9 @@
-// The lines that a watching client is sent. Stretches and marks are numbered from 1.
+// How updates and trials are written for a client. Stretches and marks are numbered from 1.
 import ./drawing { Score }
 import ./mirror { Update }
 import ./page { Page }
 import ./pen { Pose }
+import ./trying { Outcome }
 
 // These begin a complete redraw.
 pub fn page_lines(sheet: Page) -> Text {
@@ -27,9 +28,21 @@ pub fn update_line(update: Update) -> Text {
 }
 
 // This ends each batch of updates.
-pub fn score_line(score: Score) -> Text {
+pub fn score_line(score: Score) -> Text { "{score_words(score)}\n" }
+
+pub fn outcome_words(outcome: Outcome) -> Text {
+  var words = "{score_words(outcome.score)}; end {pose_words(outcome.end)}; moves {outcome.moves}"
+  for change in outcome.changes {
+    sign = if change.is_hit { "+" } else { "-" }
+    words.add("; {sign}{change.kind.name} {change.mark + 1} {change.owner}")
+  }
+
+  words
+}
+
+fn score_words(score: Score) -> Text {
   verdict = if score.is_won() { "won" } else { "playing" }
-  "score {score.stars_hit} {score.stars} {score.ponds_hit} {verdict}\n"
+  "score {score.stars_hit} {score.stars} {score.ponds_hit} {verdict}"
 }
 
 fn pose_words(pose: Pose) -> Text { "{steps(pose.point.x)} {steps(pose.point.y)} {pose.heading}" }
