@@ -78,7 +78,7 @@ test "draw with no commands doesn't erase a child's work" {
     arrive(["ann"])
     expect send("ann", "draw forward 10") == "ok"
     expect send("ann", each("draw", "draw  "))
-      == "error request expected draw COMMANDS, try COMMANDS, show, watch, picture or bye"
+      == "error request expected draw COMMANDS, try COMMANDS, keep, show, watch, picture or bye"
     expect send("ann", "show") == "ok forward 10"
   })
 }
@@ -578,7 +578,9 @@ test "whatever fails, an edit and its swing are kept whole or not at all, and a 
     var after = copy before
     after.apply("stretch 1 0 0 0 bo bo 90 0:100\nmove 2 0 100 90 bo\nhits 2\nscore 0 1 0 playing")
 
-    reply = simulate(() => send("bo", "draw forward 100 turn 90"))
+    request = each("draw forward 100 turn 90", "keep")
+    if request == "keep" { send_all("bo", ["try forward 100 turn 90"]) }
+    reply = simulate(() => send("bo", request))
     now = complete_redraw()
     expect now == after or (now == before and reply != "ok")
     if reply.starts_with("error unsaved") { expect now == before }
@@ -626,6 +628,128 @@ test "a try reserves no place, and refuses what a draw would with the same error
     for source in sources {
       refusal = send("ann", "draw {source}")
       expect refusal.starts_with("error ") and send("ann", "try {source}") == refusal
+    }
+  })
+}
+
+const no_trial = "error missing you have no trial, so try some commands first"
+const stale = "error stale the drawing has changed, so try again"
+
+// Sends each of these requests, which all have to get `ok`.
+fn send_all(connection: Str, requests: [Str]) {
+  for request in requests { expect send(connection, request).starts_with("ok") }
+}
+
+test "keep saves the latest working trial, once" {
+  with_server(() => {
+    arrive(["ann"])
+    expect send("ann", "keep") == no_trial
+    send_all("ann", ["try forward 1", "try forward 2"])
+    for slip in ["try ]", "try", "draw ]", "keep it", "try repeat 9999 []"] {
+      expect send("ann", slip).starts_with("error")
+    }
+
+    expect send("ann", "keep\nkeep") == "ok\n{no_trial}"
+
+    power_loss()
+    start([])
+    sign_in("later", "ann")
+    expect send("later", "show") == "ok forward 2"
+  })
+}
+
+test "a trial belongs to its connection, and ends when that draws or closes" {
+  with_server(() => {
+    for device in ["desk", "laptop"] { sign_in(device, "ann") }
+    send_all("desk", ["try forward 1"])
+    expect send("laptop", "keep") == no_trial
+    send_all("laptop", ["try forward 2", "draw forward 3"])
+    expect send("laptop", "keep") == no_trial
+    expect send("desk", "keep\nshow") == "ok\nok forward 1"
+
+    send_all("desk", ["try forward 4"])
+    close("desk")
+    sign_in("desk", "ann")
+    expect send("desk", "keep") == no_trial
+  })
+}
+
+test "a trial is stale if any one part of its reply would differ, and not otherwise" {
+  (part, editor, source) = each(
+    ("end", "ann", "forward 1"),
+    ("moves", "di", "turn 0"),
+    ("marks", "cy", "forward 150"),
+    ("name", "cy", "turn 0"),
+    ("nothing", "ann", "forward 5 forward -5"),
+  )
+  with_server(() => {
+    start([tokens + ",di:di-0123456789abcdef,ed:ed-0123456789abcdef"])
+    arrive(["ann", "bo", "cy", "di", "ed"])
+    for child in ["ann", "bo"] { send_all(child, ["draw turn 0"]) }
+    for child in ["cy", "ed"] { send_all(child, ["draw forward 50"]) }
+    expect send("bo", "try forward 100") == "ok score 1 1 0 won; end 0 100 0; moves 2; +star 1 cy"
+
+    expect send(editor, "draw {source}") == "ok"
+    before = complete_redraw()
+    expect send("bo", "keep") == if part == "nothing" { "ok" } else { stale }
+    expect (complete_redraw() == before) == (part != "nothing")
+  })
+}
+
+test "a trial is stale if only the score would differ, until the drawing changes back" {
+  with_server(() => {
+    arrive(["ann", "bo"])
+    send_all("ann", ["draw turn 0"])
+    send_all("bo", ["try forward 1"])
+    send_all("ann", ["draw forward 150 forward -150"])
+    expect send("bo", "keep\nkeep") == "{stale}\n{stale}"
+    send_all("ann", ["draw turn 0"])
+    expect send("bo", "keep") == "ok"
+  })
+}
+
+test "a trial whose place has gone is full, and not stale" {
+  with_server(() => {
+    leave_one_place()
+    arrive(["ann", "bo"])
+    for child in ["ann", "bo"] { send_all(child, ["try forward 7"]) }
+    expect send("bo", "keep") == "ok"
+    for request in ["keep", "try turn 1", "keep"] { expect send("ann", request) == full }
+  })
+}
+
+test "a trial outlasts a save that fails" {
+  with_server(() => {
+    arrive(["ann"])
+    send_all("ann", ["try forward 1"])
+    set_disk_fault(:full)
+    expect send("ann", each("keep", "draw forward 2")).starts_with("error unsaved")
+    set_disk_fault(:ok)
+    expect send("ann", "keep\nshow") == "ok\nok forward 1"
+  })
+}
+
+test "keep notices an edit that's still being saved" {
+  with_server(() => {
+    arrive(["ann", "bo"])
+    send_all("ann", ["draw forward 10"])
+    set_disk_fault(:slow(1s))
+    _ = write_bytes("ann", "draw forward 20\n", 10ms)
+    expect send("bo", "try forward 1") == "ok score 0 1 0 playing; end 0 11 0; moves 0"
+    expect send("bo", "keep") == stale
+  })
+}
+
+test "when children keep at once, and each would spoil the others' trials, just one goes in" {
+  with_server(() => {
+    children = ["ann", "bo", "cy"]
+    arrive(children)
+    for child in children { send_all(child, ["try forward 10"]) }
+    replies = simulate(only: [], () => tasks.map(children, child => send(child, "keep")))
+
+    expect replies.sorted() == [stale, stale, "ok"]
+    for i, child in children {
+      expect (send(child, "show") == "ok forward 10") == (replies[i] == "ok")
     }
   })
 }

@@ -7,6 +7,7 @@ import ./club { Name }
 import ./drawing { Drawing }
 import ./page { Page }
 import ./program
+import ./trying { Outcome, Stale }
 
 data SavedProgram { place: Int, source: Text }
 
@@ -154,8 +155,9 @@ pub fn State.picture(self) -> Frozen<Drawing> {
 }
 
 // Replaces the program of the child that the change is made for, unless the new one is broken or
-// overlong.
-pub fn State.draw(edit self, tx: saved_state.Tx, source: Str) {
+// overlong, or wouldn't do what they were promised. That's tested here, inside the change, so that
+// no other edit can come between the test and the save.
+pub fn State.draw(edit self, tx: saved_state.Tx, source: Str, promised: Outcome? = none) {
   // **Own commands.** No other child's saved program changes.
   claim every other: Name {
     other == tx.user_id or @programs.row(other) == (old @programs).row(other)
@@ -168,9 +170,13 @@ pub fn State.draw(edit self, tx: saved_state.Tx, source: Str) {
   // **Last working stretch.** A program that's refused changes nothing.
   claim if fails { identical(self, old self) }
 
-  // A working program goes in, unless it needs a new stretch and there's no room.
+  // A working program goes in, unless it needs a new stretch and there's no room, or it's a trial
+  // that has gone stale.
   claim (old self).shown() is some(was)
-    and succeeds == (program.is_working(source) and was.has_room_for(tx.user_id))
+    and (succeeds or fails Stale(_))
+      == (program.is_working(source) and was.has_room_for(tx.user_id))
+
+  claim if fails Stale(_) { promised is not none }
 
   // **What's shown.** Everyone now sees the edited drawing, and the saved rows agree with it.
   claim if succeeds and (old self).shown() is some(was) {
@@ -183,6 +189,9 @@ pub fn State.draw(edit self, tx: saved_state.Tx, source: Str) {
   before = @picture()
   var after = copy before.value
   place = after.draw(editor, program.compile(source))
+  if promised is some(outcome) and trying.outcome_of(before, after, place) != outcome {
+    fail Stale {}
+  }
 
   @programs.put(editor, SavedProgram { place, source })
   for i, was in before.stretches {

@@ -19,7 +19,10 @@ test "the saved rows give back the drawing that the edits made" (edits: List<Edi
 }
 
 // Makes a change to a drawing of Ann's and then Bo's, and returns the rule that it breaks, if any.
-fn broken_rule(child: Str, change: fn(edit State) fails program.Fault | drawing.Full) -> Text? {
+fn broken_rule(
+  child: Str,
+  change: fn(edit State) fails program.Fault | drawing.Full | Stale,
+) -> Text? {
   var before = State {}
   before.redraw(page.meadow)
   for owner in ["ann", "bo"] { before.draw(made_by(owner), "forward 1") }

@@ -11,7 +11,7 @@ import ./drawing
 import ./program { Fault }
 import ./state { database }
 import ./svg
-import ./trying { Trial }
+import ./trying { Outcome, Trial }
 import ./watching { Watcher }
 import ./wire
 
@@ -59,6 +59,7 @@ fn read_hello(edit connection: listener.Connection) -> Text? {
 type Request =
   | draw(source: Text)
   | try_out(source: Text)
+  | keep
   | show(name: Text?)
   | watch
   | picture
@@ -70,6 +71,7 @@ fn parse_request(line: Str) -> Request? {
     // A `draw` by itself is likelier to be a slip than a wish to erase the child's work.
     ("draw", some(source)) => :draw(source.trim())
     ("try", some(source)) => :try_out(source.trim())
+    ("keep", none) => :keep
     ("show", _) => :show(rest.map(name => name.trim()))
     ("watch", none) => :watch
     ("picture", none) => :picture
@@ -85,6 +87,7 @@ fn serve_child(edit connection: listener.Connection, child: Child) {
   connection.send("ok {child.name}\n")
   connection.idle_timeout = forever  // A child may think for long. TCP keepalive drops a dead peer.
   var watcher: Watcher? = none
+  var trial: Trial? = none
   loop {
     line = read_request_line(edit connection, edit watcher) catch :too_long {
       connection.skip_line()
@@ -92,15 +95,20 @@ fn serve_child(edit connection: listener.Connection, child: Child) {
       continue
     }
 
-    reply: Text = match parse_request(line.utf8_lossy()) {
-      some(request) if request.is_costly() and not rate.spend(pace, child.name, 1) => {
-        "error busy that's too many requests, so wait a second"
+    request = parse_request(line.utf8_lossy())
+    if request is some(known) and known.is_costly() {
+      if not rate.spend(pace, child.name, 1) {
+        connection.send("error busy that's too many requests, so wait a second\n")
+        continue
       }
-      some(:draw(source)) => {
-        connection.flush()  // Otherwise earlier replies would wait for this save.
-        draw(child, source)
-      }
-      some(:try_out(source)) => try_out(edit connection, child, source)
+
+      connection.flush()  // Otherwise earlier replies would wait for this one.
+    }
+
+    reply: Text = match request {
+      some(:draw(source)) => draw(child, edit trial, source)
+      some(:try_out(source)) => try_out(child, edit trial, source)
+      some(:keep) => keep(child, edit trial)
       some(:show(name)) => show(name else child.name)
       some(:watch) => {
         connection.send("ok\n")
@@ -109,7 +117,8 @@ fn serve_child(edit connection: listener.Connection, child: Child) {
       }
       some(:picture) => render_picture(edit connection)
       some(:bye) => return connection.send("ok\n")
-      none => "error request expected draw COMMANDS, try COMMANDS, show, watch, picture or bye"
+      none =>
+        "error request expected draw COMMANDS, try COMMANDS, keep, show, watch, picture or bye"
     }
 
     connection.send("{reply}\n")
@@ -123,9 +132,10 @@ fn read_request_line(edit connection: listener.Connection, edit watcher: Watcher
 }
 
 const full_reply: Text = "error full the drawing already has {drawing.max_stretches} stretches"
+const no_trial_reply: Text = "error missing you have no trial, so try some commands first"
 
-// Returns the reply, which is only `ok` once the program is on disk.
-fn draw(child: Child, source: Str) -> Text {
+// Returns the reply, which is only `ok` once the program is on disk. That ends any trial.
+fn draw(child: Child, edit trial: Trial?, source: Str, promised: Outcome? = none) -> Text {
   // **Not lost.** A child is told `ok` exactly when the store has confirmed their edit.
   claim (result == "ok") == (saved_state.Database.change returned _)
 
@@ -133,14 +143,16 @@ fn draw(child: Child, source: Str) -> Text {
   claim before state.State.draw(_, _, drawn) { drawn == source }
   claim if result == "ok" { state.State.draw returned _ }
 
-  database.change(child.author, (state, tx) => state.draw(tx, source)) catch e {
+  database.change(child.author, (state, tx) => state.draw(tx, source, promised)) catch e {
     return match e {
       Fault(fault) => "error {fault}"
       drawing.Full(_) => full_reply
+      trying.Stale(_) => "error stale the drawing has changed, so try again"
       error.Error(failure) => report_failed_save(failure)
     }
   }
 
+  trial = none
   "ok"
 }
 
@@ -160,15 +172,13 @@ fn show(name: Str) -> Text {
 }
 
 fn render_picture(edit connection: listener.Connection) -> Text {
-  connection.flush()  // Otherwise earlier replies would wait for this one.
   picture = database.state().picture()
   connection.reserve_memory(svg.memory_needed(picture))
   cores.compute(() => "ok {svg.render(picture).text()}") else fail listener.EndReason.aborted
 }
 
-fn try_out(edit connection: listener.Connection, child: Child, source: Str) -> Text {
+fn try_out(child: Child, edit trial: Trial?, source: Str) -> Text {
   working = program.compile(source) catch fault { return "error {fault}" }
-  connection.flush()  // Otherwise earlier replies would wait for this one.
   picture = database.state().picture()
   name = child.name
   computed = cores.compute(() => Trial(picture, name, working)) catch drawing.Full(_) {
@@ -176,7 +186,13 @@ fn try_out(edit connection: listener.Connection, child: Child, source: Str) -> T
   }
 
   tried = computed else fail listener.EndReason.aborted
+  trial = tried
   "ok {wire.outcome_words(tried.outcome)}"
+}
+
+fn keep(child: Child, edit trial: Trial?) -> Text {
+  tried = trial else return no_trial_reply
+  draw(child, edit trial, tried.program.source, promised: tried.outcome)
 }
 
 // The listener calls this whenever a connection ends, unless handle_connection returned normally.

@@ -22,6 +22,9 @@ pub fn Trial.new(picture: Drawing, editor: Name, take working: Program) -> Trial
   Trial { program: working, outcome: outcome_of(picture, after, place) }
 }
 
+// A trial would no longer do what its child was told.
+pub data Stale {}
+
 // Returns what an edit of the stretch at `place` has done.
 pub fn outcome_of(before: Drawing, after: Drawing, place: Size) -> Outcome {
   var moves = 0
