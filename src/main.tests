@@ -78,7 +78,7 @@ test "draw with no commands doesn't erase a child's work" {
     arrive(["ann"])
     expect send("ann", "draw forward 10") == "ok"
     expect send("ann", each("draw", "draw  "))
-      == "error request expected draw COMMANDS, try COMMANDS, keep, show, watch, picture or bye"
+      == "error request expected draw COMMANDS, try COMMANDS, preview, keep, show, watch, picture or bye"
     expect send("ann", "show") == "ok forward 10"
   })
 }
@@ -714,7 +714,7 @@ test "a trial whose place has gone is full, and not stale" {
     arrive(["ann", "bo"])
     for child in ["ann", "bo"] { send_all(child, ["try forward 7"]) }
     expect send("bo", "keep") == "ok"
-    for request in ["keep", "try turn 1", "keep"] { expect send("ann", request) == full }
+    for request in ["keep", "try turn 1", "preview", "keep"] { expect send("ann", request) == full }
   })
 }
 
@@ -751,5 +751,22 @@ test "when children keep at once, and each would spoil the others' trials, just 
     for i, child in children {
       expect (send(child, "show") == "ok forward 10") == (replies[i] == "ok")
     }
+  })
+}
+
+test "a preview is the picture that drawing the trial now would give, even if it's stale" {
+  child = each("bo", "cy")  // Cy has no stretch.
+  with_server(() => {
+    arrive(["ann", "bo", "cy"])
+    expect send(child, "preview") == no_trial
+    for owner in ["ann", "bo"] { send_all(owner, ["draw forward 10"]) }
+    send_all(child, ["try forward 50"])
+    send_all("ann", ["draw forward 100"])
+
+    before = send("ann", "picture")
+    previewed = send(child, "preview")
+    expect previewed != before and send("ann", "picture") == before
+    expect send(child, "keep") == stale
+    expect send(child, "draw forward 50\npicture") == "ok\n{previewed}"
   })
 }

@@ -6,8 +6,8 @@ import server/listener
 import server/rate
 import server/saved_state
 import server/slots
-import ./club { Child, Club }
-import ./drawing
+import ./club { Child, Club, Name }
+import ./drawing { Drawing }
 import ./program { Fault }
 import ./state { database }
 import ./svg
@@ -59,6 +59,7 @@ fn read_hello(edit connection: listener.Connection) -> Text? {
 type Request =
   | draw(source: Text)
   | try_out(source: Text)
+  | preview
   | keep
   | show(name: Text?)
   | watch
@@ -71,6 +72,7 @@ fn parse_request(line: Str) -> Request? {
     // A `draw` by itself is likelier to be a slip than a wish to erase the child's work.
     ("draw", some(source)) => :draw(source.trim())
     ("try", some(source)) => :try_out(source.trim())
+    ("preview", none) => :preview
     ("keep", none) => :keep
     ("show", _) => :show(rest.map(name => name.trim()))
     ("watch", none) => :watch
@@ -107,7 +109,8 @@ fn serve_child(edit connection: listener.Connection, child: Child) {
 
     reply: Text = match request {
       some(:draw(source)) => draw(child, edit trial, source)
-      some(:try_out(source)) => try_out(child, edit trial, source)
+      some(:try_out(source)) => try_out(child.name, edit trial, source)
+      some(:preview) => preview(edit connection, child.name, trial)
       some(:keep) => keep(child, edit trial)
       some(:show(name)) => show(name else child.name)
       some(:watch) => {
@@ -115,10 +118,9 @@ fn serve_child(edit connection: listener.Connection, child: Child) {
         watcher = watching.start(edit connection)
         continue
       }
-      some(:picture) => render_picture(edit connection)
+      some(:picture) => render_picture(edit connection, database.state().picture())
       some(:bye) => return connection.send("ok\n")
-      none =>
-        "error request expected draw COMMANDS, try COMMANDS, keep, show, watch, picture or bye"
+      none => "error request expected draw COMMANDS, try COMMANDS, preview, keep, show, watch, picture or bye"
     }
 
     connection.send("{reply}\n")
@@ -171,16 +173,14 @@ fn show(name: Str) -> Text {
   "ok {picture.stretches[place].program.source}"
 }
 
-fn render_picture(edit connection: listener.Connection) -> Text {
-  picture = database.state().picture()
+fn render_picture(edit connection: listener.Connection, picture: Frozen<Drawing>) -> Text {
   connection.reserve_memory(svg.memory_needed(picture))
   cores.compute(() => "ok {svg.render(picture).text()}") else fail listener.EndReason.aborted
 }
 
-fn try_out(child: Child, edit trial: Trial?, source: Str) -> Text {
+fn try_out(name: Name, edit trial: Trial?, source: Str) -> Text {
   working = program.compile(source) catch fault { return "error {fault}" }
   picture = database.state().picture()
-  name = child.name
   computed = cores.compute(() => Trial(picture, name, working)) catch drawing.Full(_) {
     return full_reply
   }
@@ -188,6 +188,16 @@ fn try_out(child: Child, edit trial: Trial?, source: Str) -> Text {
   tried = computed else fail listener.EndReason.aborted
   trial = tried
   "ok {wire.outcome_words(tried.outcome)}"
+}
+
+fn preview(edit connection: listener.Connection, name: Name, trial: Trial?) -> Text {
+  tried = trial else return no_trial_reply
+  picture = database.state().picture()
+  computed = cores.compute(() => Frozen.of(tried.drawn_on(picture, name))) catch drawing.Full(_) {
+    return full_reply
+  }
+
+  render_picture(edit connection, computed else fail listener.EndReason.aborted)
 }
 
 fn keep(child: Child, edit trial: Trial?) -> Text {

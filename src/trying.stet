@@ -22,6 +22,13 @@ pub fn Trial.new(picture: Drawing, editor: Name, take working: Program) -> Trial
   Trial { program: working, outcome: outcome_of(picture, after, place) }
 }
 
+// Returns the drawing that this trial would make of `picture`.
+pub fn Trial.drawn_on(self, picture: Drawing, editor: Name) -> Drawing fails Full {
+  var after = copy picture
+  _ = after.draw(editor, @program)
+  after
+}
+
 // A trial would no longer do what its child was told.
 pub data Stale {}
 
