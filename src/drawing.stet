@@ -57,6 +57,16 @@ pub fn Drawing.place_of(self, owner: Str) -> Size? {
   @stretches.find_where(stretch => stretch.owner == owner)
 }
 
+// Returns where a child's stretch begins, or where a new one would if they have none.
+pub fn Drawing.start_for(self, owner: Str) -> Pose {
+  if @place_of(owner) is some(place) { @stretches[place].start } else { start_after(@stretches) }
+}
+
+// Returns where a child's stretch ends, or where a new one would begin if they have none.
+pub fn Drawing.end_for(self, owner: Str) -> Pose {
+  if @place_of(owner) is some(place) { @stretches[place].end } else { start_after(@stretches) }
+}
+
 pub data Full {}
 
 // Adds a stretch at the end, for a child who has none.

@@ -78,7 +78,7 @@ test "draw with no commands doesn't erase a child's work" {
     arrive(["ann"])
     expect send("ann", "draw forward 10") == "ok"
     expect send("ann", each("draw", "draw  "))
-      == "error request expected draw COMMANDS, try COMMANDS, preview, keep, show, watch, picture or bye"
+      == "error request expected draw COMMANDS, try COMMANDS, preview, aim STAR, keep, show, watch, picture or bye"
     expect send("ann", "show") == "ok forward 10"
   })
 }
@@ -715,6 +715,7 @@ test "a trial whose place has gone is full, and not stale" {
     for child in ["ann", "bo"] { send_all(child, ["try forward 7"]) }
     expect send("bo", "keep") == "ok"
     for request in ["keep", "try turn 1", "preview", "keep"] { expect send("ann", request) == full }
+    expect send("ann", "aim 1") == "ok turn 0 forward 73"
   })
 }
 
@@ -768,5 +769,32 @@ test "a preview is the picture that drawing the trial now would give, even if it
     expect previewed != before and send("ann", "picture") == before
     expect send(child, "keep") == stale
     expect send(child, "draw forward 50\npicture") == "ok\n{previewed}"
+  })
+}
+
+test "aim starts at my trial's end, or my stretch's, or the drawing's, as they now are" {
+  with_server(() => {
+    arrive(["ann", "bo", "cy"])
+    send_all("ann", ["draw forward 10"])
+    expect send("bo", "aim 1") == "ok turn 0 forward 140"
+    for child in ["bo", "cy"] { send_all(child, ["draw forward 20"]) }
+    expect send("bo", "aim 1") == "ok turn 0 forward 120"
+    send_all("bo", ["try forward 50 turn 30"])
+    expect send("bo", "aim 1") == "ok turn -30 forward 90"
+    send_all("ann", ["draw forward 15"])
+    expect send("bo", "aim 1") == "ok turn -30 forward 85"
+    expect send("bo", "keep") == stale
+  })
+}
+
+test "aim only takes a star's number, as watch writes it" {
+  with_server(() => {
+    arrive(["ann"])
+    for number in ["0", "2", "3", "-1", "01", "+1", "1.0", "1 1", "one", "18446744073709551617"] {
+      expect send("ann", "aim {number}") == "error missing no star has that number"
+    }
+
+    for request in ["aim", "aim  "] { expect send("ann", request).starts_with("error request") }
+    expect send("ann", "aim  1 \r") == "ok turn 0 forward 150"
   })
 }

@@ -34,7 +34,7 @@ pub fn turned(heading: Heading, degrees: Int) -> Heading {
 }
 
 // Returns where a stroke ends, in a path that starts out facing `facing`.
-fn Stroke.end_from(self, from: Point, facing: Heading) -> Point {
+pub fn Stroke.end_from(self, from: Point, facing: Heading) -> Point {
   heading = turned(facing, @heading)
   Point { x: from.x + @length * sines[heading], y: from.y + @length * sines[turned(heading, 90)] }
 }

@@ -6,6 +6,7 @@ import server/listener
 import server/rate
 import server/saved_state
 import server/slots
+import ./aiming
 import ./club { Child, Club, Name }
 import ./drawing { Drawing }
 import ./program { Fault }
@@ -60,6 +61,7 @@ type Request =
   | draw(source: Text)
   | try_out(source: Text)
   | preview
+  | aim(number: Text)
   | keep
   | show(name: Text?)
   | watch
@@ -73,6 +75,7 @@ fn parse_request(line: Str) -> Request? {
     ("draw", some(source)) => :draw(source.trim())
     ("try", some(source)) => :try_out(source.trim())
     ("preview", none) => :preview
+    ("aim", some(number)) => :aim(number.trim())
     ("keep", none) => :keep
     ("show", _) => :show(rest.map(name => name.trim()))
     ("watch", none) => :watch
@@ -111,6 +114,7 @@ fn serve_child(edit connection: listener.Connection, child: Child) {
       some(:draw(source)) => draw(child, edit trial, source)
       some(:try_out(source)) => try_out(child.name, edit trial, source)
       some(:preview) => preview(edit connection, child.name, trial)
+      some(:aim(number)) => aim(child.name, trial, number)
       some(:keep) => keep(child, edit trial)
       some(:show(name)) => show(name else child.name)
       some(:watch) => {
@@ -120,7 +124,7 @@ fn serve_child(edit connection: listener.Connection, child: Child) {
       }
       some(:picture) => render_picture(edit connection, database.state().picture())
       some(:bye) => return connection.send("ok\n")
-      none => "error request expected draw COMMANDS, try COMMANDS, preview, keep, show, watch, picture or bye"
+      none => "error request expected draw COMMANDS, try COMMANDS, preview, aim STAR, keep, show, watch, picture or bye"
     }
 
     connection.send("{reply}\n")
@@ -198,6 +202,15 @@ fn preview(edit connection: listener.Connection, name: Name, trial: Trial?) -> T
   }
 
   render_picture(edit connection, computed else fail listener.EndReason.aborted)
+}
+
+fn aim(name: Name, trial: Trial?, number: Str) -> Text {
+  picture = database.state().picture()
+  star = wire.find_star(picture.page, number) else return "error missing no star has that number"
+  from = if trial is some(tried) { tried.end_in(picture, name) } else { picture.end_for(name) }
+  advice =
+    cores.compute(() => aiming.aim(picture.page, from, star)) else fail listener.EndReason.aborted
+  "ok {wire.advice_words(advice)}"
 }
 
 fn keep(child: Child, edit trial: Trial?) -> Text {

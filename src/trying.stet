@@ -29,6 +29,11 @@ pub fn Trial.drawn_on(self, picture: Drawing, editor: Name) -> Drawing fails Ful
   after
 }
 
+// Returns where this trial would end in `picture`, which may have changed since it was tried.
+pub fn Trial.end_in(self, picture: Drawing, editor: Name) -> Pose {
+  @program.path.line_from(picture.start_for(editor)).end
+}
+
 // A trial would no longer do what its child was told.
 pub data Stale {}
 

@@ -1,4 +1,5 @@
-// How updates and trials are written for a client. Stretches and marks are numbered from 1.
+// How updates, trials and aims are written for a client. Stretches and marks are numbered from 1.
+import ./aiming { Advice }
 import ./drawing { Score }
 import ./mirror { Update }
 import ./page { Page }
@@ -38,6 +39,22 @@ pub fn outcome_words(outcome: Outcome) -> Text {
   }
 
   words
+}
+
+pub fn advice_words(advice: Advice) -> Text {
+  var words = "turn {advice.shot.turn} forward {advice.shot.distance}"
+  for pond in advice.ponds { words.add("; pond {pond + 1}") }
+  if advice.misses { words.add("; misses") }
+  words
+}
+
+// Returns the position in the page's marks of the star whose number `page_lines` writes just so.
+pub fn find_star(sheet: Page, number: Str) -> Size? {
+  for i, mark in sheet.marks {
+    if mark.kind is :star and number == "{i + 1}" { return i }
+  }
+
+  none
 }
 
 fn score_words(score: Score) -> Text {
