@@ -108,7 +108,8 @@ test "a first line that's too long is told why the connection closes" {
 
 test "a bad request of any length gets one error, at every stage of a connection" {
   stage = each("new", "signed in", "watching")
-  line = each("", "hello ", "draw ", "show ").pad_end(each(0, 1_024, 1_025, 4_096, 4_097), 'x')
+  line = each("", "hello ", "draw ", "try ", "aim ", "show ")
+    .pad_end(each(0, 1_024, 1_025, 4_096, 4_097), 'x')
   with_server(() => {
     if stage != "new" { arrive(["ann"]) }
     if stage == "watching" { _ = send("ann", "watch") }
@@ -133,7 +134,9 @@ fn replies_when_anns_token_is(secret: Str) -> List<Text> {
     }
 
     expect send("ann", "hello {secret}") == "ok ann"
-    for verb in ["hello", "draw", "draw forward", "draw repeat 2 [", "show", "watch", ""] {
+    for verb in [
+      "hello", "draw", "draw forward", "draw repeat 2 [", "try", "aim", "show", "watch", "",
+    ] {
       replies.push(send("ann", "{verb} {secret}"))
     }
 
@@ -796,5 +799,122 @@ test "aim only takes a star's number, as watch writes it" {
 
     for request in ["aim", "aim  "] { expect send("ann", request).starts_with("error request") }
     expect send("ann", "aim  1 \r") == "ok turn 0 forward 150"
+  })
+}
+
+test "try, preview, aim and keep share the allowance of draw, and being busy spares a trial" {
+  spent_on = each("try ]", "preview", "aim 2", "keep")
+  with_server(() => {
+    arrive(["ann", "bo"])
+    send_all("ann", ["try forward 1"])
+    send_all("bo", ["draw turn 1"])  // Now a keep is stale, and so takes no time.
+    wait(1s)
+
+    last = "draw turn 1\ntry turn 1\npreview\naim 1\nkeep"
+    replies = send("ann", "{spent_on}\n".repeat(100) + last).lines()
+    busy = "error busy that's too many requests, so wait a second"
+    expect not replies[..100].has(busy) and replies[100..] == [busy, busy, busy, busy, busy]
+
+    send_all("bo", ["draw turn 0"])
+    wait(1s)
+    expect send("ann", "keep\nshow") == "ok\nok forward 1"
+  })
+}
+
+test "a try's reply isn't held back while it's kept" {
+  with_server(() => {
+    arrive(["ann"])
+    set_disk_fault(:slow(1s))
+    expect send("ann", "try turn 1\nkeep") == "ok score 0 1 0 playing; end 0 0 1; moves 0"
+  })
+}
+
+test "trying, previewing and aiming work while watching, send no update, and need no disk" {
+  with_server(() => {
+    arrive(["ann", "bo"])
+    send_all("ann", ["draw forward 10", "watch"])
+    before = Mirror(send("bo", "watch"))
+    set_disk_fault(each(:ok, :full), optional: true)
+    for child in ["ann", "bo"] {
+      for request in ["try forward 150", "preview", "aim 1"] {
+        reply = send(child, request)
+        expect reply.starts_with("ok ") and reply.lines().size == 1
+      }
+    }
+
+    expect receive("ann") == "" and receive("bo") == ""
+    set_disk_fault(:ok)
+    send_sigterm()
+    start([])
+    expect complete_redraw() == before
+  })
+}
+
+test "three children try, aim, preview and keep on the meadow" {
+  with_server(() => {
+    start(["--listen", "127.0.0.1:8090", tokens + ",projector:projector-0123456789abcdef"])
+    arrive(["ann", "bo", "cy", "projector"])
+    _ = send("projector", "watch")
+
+    expect send("ann", "aim 1") == "ok turn 0 forward 150"
+    for request in ["aim 6", "aim 10", "keep", "preview"] {
+      expect send("ann", request).starts_with("error missing ")
+    }
+
+    for request in ["try", "aim"] { expect send("ann", request).starts_with("error request ") }
+
+    // Ann's trial is private.
+    expect send("ann", "draw forward 100") == "ok" and send("bo", "draw forward 50") == "ok"
+    _ = receive("projector")
+    picture = send("ann", "picture")
+    swing = "forward 100 turn 60 forward 50"
+    expect send("ann", "try {swing}")
+      == "ok score 0 5 1 playing; end 43.30125 125 60; moves 1; -star 1 bo; +pond 6 bo"
+    expect receive("projector") == "" and send("ann", "picture") == picture
+    expect send("ann", "show") == "ok forward 100"
+    sign_in("laptop", "ann")
+    expect send("laptop", "keep") == no_trial
+
+    // It outlasts a slip.
+    expect send("ann", "try forward").starts_with("error broken ")
+    expect send("ann", "aim 2") == "ok turn 10 forward 220; pond 6"
+    expect send("ann", "aim 5") == "ok turn -154 forward 344"
+
+    // Cy joins, despite an edit that makes no difference to the trial.
+    expect send("cy", "aim 1") == "ok turn 0 forward 0"
+    expect send("cy", "aim 5") == "ok turn -99 forward 304"
+    expect send("cy", "try turn -99 forward 304")
+      == "ok score 2 5 0 playing; end -300.257152 102.444064 261; moves 0; +star 5 cy"
+    expect send("bo", "draw forward 25 forward 25") == "ok"
+    _ = receive("projector")
+    expect send("cy", "keep") == "ok"
+    expect receive("projector")
+      == "stretch 3 0 150 0 cy cy 261 261:304\nhits 3 1 5\nscore 2 5 0 playing"
+    expect send("cy", "keep") == no_trial
+
+    // Ann's trial would now lose Cy's star too.
+    expect send("ann", "keep") == stale and receive("projector") == ""
+    expect send("ann", "try {swing}")
+      == "ok score 0 5 1 playing; end 43.30125 125 60; moves 2; -star 1 bo; -star 5 cy; +pond 6 bo"
+
+    previewed = send("ann", "preview")
+    expect send("ann", "keep") == "ok" and send("ann", "picture") == previewed
+    expect receive("projector") == """
+      stretch 1 0 0 0 ann ann 60 0:100 60:50
+      move 2 43.30125 125 60 ann
+      hits 2 6
+      move 3 86.6025 150 60 ann
+      hits 3 6
+      score 0 5 1 playing
+      """
+
+    // A trial isn't saved.
+    expect send("ann", "try forward -1000")
+      == "ok score 0 5 0 playing; end 0 -1000 0; moves 2; -pond 6 bo"
+    expect send("ann", "aim 1") == "ok turn 0 forward 1000; misses"
+    send_sigterm()
+    start([])
+    sign_in("later", "ann")
+    expect send("later", "keep") == no_trial and send("later", "show") == "ok {swing}"
   })
 }
