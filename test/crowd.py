@@ -38,8 +38,10 @@ for sent in [
 
         assert club.Client(names[1]).ask("draw forward 1") == "ok"
 
-# The largest club fits, even if everyone has eight connections.
+# The largest club fits, even if everyone has eight connections, each with a large trial.
 with club.server(names, marks):
     watchers = [club.watcher(name) for name in names for _ in range(8)]
+    largest = "repeat 16 [" + "forward 1000 " * 306 + "]"
+    assert all(client.ask(f"try {largest}").startswith("ok ") for client in watchers)
     assert watchers[0].ask("draw turn 90") == "ok"
     assert all(client.mirror()[0]["2"]["path"] == ("90",) for client in watchers)

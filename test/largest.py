@@ -52,6 +52,20 @@ with club.server(names, marks) as process:
         pictures = timed("eight pictures", lambda: list(pool.map(lambda c: c.ask("picture"), watchers)))
     assert len(ElementTree.fromstring(pictures[0][3:]).findall("{*}polyline")) == 64
 
+    # The first child tries the longest swing from all of their connections at once.
+    first = [clients[0], watchers[0]] + [club.Client(names[0]) for _ in range(6)]
+    with ThreadPoolExecutor(8) as pool:
+        for request in (f"try turn 45 {longest.rjust(3992)}", "aim 64", "preview"):
+            label = f"eight of {request.split()[0]}"
+            replies = timed(label, lambda: list(pool.map(lambda c: c.ask(request), first)))
+            assert replies[0].startswith("ok ") and len(set(replies)) == 1, replies[0][:99]
+
+    assert timed("a keep", lambda: first[0].ask("keep")) == "ok"
+    assert timed("a stale keep", lambda: first[1].ask("keep")).startswith("error stale")
+    assert first[0].ask("picture") == replies[0]
+    redraw = watchers[1].mirror()
+    assert redraw[0]["64"]["start"] == ("0", "0", "45")
+
     if os.path.exists(status := f"/proc/{process.pid}/status"):
         print(*(line for line in open(status) if line.startswith("VmHWM")), end="")
 

@@ -1,10 +1,12 @@
 #!/usr/bin/env python3
-"""Makes random edits, many of them spoiled, and compares the replies, the updates and the mirrors
-with one turtle that runs every working program in turn."""
+"""Makes random edits and trials, many of them spoiled, and compares the replies, the updates and the
+mirrors with one turtle that runs every working program in turn."""
 import math
 import os
 import random
+import shutil
 import sys
+import time
 from collections import Counter
 from decimal import Decimal
 from fractions import Fraction
@@ -17,7 +19,7 @@ import programs
 MILLION = 10**6
 rng = random.Random(7)
 
-# There are enough children that none comes near their allowance.
+# There are enough children that their edits come nowhere near their allowance.
 names = ["ann", "bo", "cy", "di", "zoë", "flo", "gus", "hal"]
 marks = [
     (kind, rng.randint(-150, 150), rng.randint(-150, 150), rng.randint(5, 40))
@@ -31,6 +33,11 @@ def touches(mark, x, y, dx, dy):
     return (to_x - along * dx) ** 2 + (to_y - along * dy) ** 2 <= (mark[3] * MILLION) ** 2
 
 
+def stride(heading):
+    angle = math.radians(heading % 360)
+    return round(math.sin(angle) * MILLION), round(math.cos(angle) * MILLION)
+
+
 def run_one_turtle(sources):
     """Returns each child's start, path and hits."""
     x = y = heading = 0
@@ -41,8 +48,7 @@ def run_one_turtle(sources):
             if verb == "turn":
                 heading = (heading + amount) % 360
                 continue
-            dx = amount * round(math.sin(math.radians(heading)) * MILLION)
-            dy = amount * round(math.cos(math.radians(heading)) * MILLION)
+            dx, dy = (amount * part for part in stride(heading))
             strokes.append(f"{(heading - start[2]) % 360}:{amount}")
             hits |= {i + 1 for i, mark in enumerate(marks) if touches(mark, x, y, dx, dy)}
             x, y = x + dx, y + dy
@@ -60,9 +66,13 @@ def check(client, traced, moved_by):
         assert (held["owner"], held["moved_by"], held["path"]) == (name, moved_by[name], path), held
         assert [int(hit) for hit in held["hits"]] == sorted(hits), (held, hits)
 
+    assert score == score_of(traced)
+
+
+def score_of(traced):
     kinds = [marks[hit - 1][0] for hit in set().union(*(hits for _, _, hits in traced.values()))]
     stars, ponds = kinds.count("star"), kinds.count("pond")
-    assert score == (str(stars), "4", str(ponds), "won" if (stars, ponds) == (4, 0) else "playing")
+    return str(stars), "4", str(ponds), "won" if (stars, ponds) == (4, 0) else "playing"
 
 
 def updates_between(before, after):
@@ -80,6 +90,107 @@ def updates_between(before, after):
     return due
 
 
+def end_of(sources, name):
+    """Returns where a child's stretch ends, which is where a stretch after it would start."""
+    so_far = dict(list(sources.items())[: list(sources).index(name) + 1])
+    return run_one_turtle({**so_far, None: ""})[None][0]
+
+
+def try_reply(name, source):
+    edited = {**sources, name: source}
+    after = run_one_turtle(edited)
+    x, y, heading = end_of(edited, name)
+    parts = [
+        "ok score " + " ".join(score_of(after)),
+        f"end {Decimal(x) / MILLION:f} {Decimal(y) / MILLION:f} {heading}",
+        f"moves {sum(traced[other][0] != after[other][0] for other in traced if other != name)}",
+    ]
+    for number, (kind, *_) in enumerate(marks, 1):
+        now, then = ([owner for owner in t if number in t[owner][2]] for t in (traced, after))
+        if bool(now) != bool(then):
+            parts.append(f"{'+' if then else '-'}{kind} {number} {(then or now)[0]}")
+    return "; ".join(parts)
+
+
+def aim_reply(name, source, star):
+    x, y, heading = end_of({**sources, name: source}, name)
+    to_x, to_y = marks[star - 1][1] * MILLION - x, marks[star - 1][2] * MILLION - y
+    shots = []
+    for turn in range(-179, 181):
+        # The best length is next to the point that's level with the star.
+        dx, dy = stride(heading + turn)
+        level = min(max((to_x * dx + to_y * dy) // (dx * dx + dy * dy), 0), 999)
+        for length in (level, level + 1):
+            gap = (to_x - length * dx) ** 2 + (to_y - length * dy) ** 2
+            shots.append(((gap, length, abs(turn), -turn), turn, length, length * dx, length * dy))
+
+    _, turn, length, dx, dy = min(shots)
+    hits = [number for number, mark in enumerate(marks, 1) if touches(mark, x, y, dx, dy)]
+    ponds = "".join(f"; pond {hit}" for hit in hits if marks[hit - 1][0] == "pond")
+    return f"ok turn {turn} forward {length}{ponds}" + ("" if star in hits else "; misses")
+
+
+def ask(name, request):
+    """Waits for the allowance, which trials do use up."""
+    while (reply := clients[name].ask(request)).startswith("error busy"):
+        time.sleep(0.1)
+    return reply
+
+
+def check_everyone(editor, source):
+    """Checks what everyone has after an edit, or if source is None, that nothing has changed."""
+    global traced
+    before = traced
+    if source is not None:
+        sources[editor] = source
+        traced = run_one_turtle(sources)
+        for name in traced:
+            if name not in before or before[name][0] != traced[name][0]:
+                moved_by[name] = editor
+
+    assert projector.news() == updates_between(before, traced), source
+    check(projector, traced, moved_by)
+    check(clients[rng.choice(names)], traced, moved_by)
+    for name in sources:
+        assert projector.ask(f"show {name}") == f"ok {sources[name]}", source
+
+
+def experiment(rounds):
+    """Has the children try, aim, preview, keep and draw, and counts the replies to keep."""
+    trials, kept = {}, Counter()
+    for _ in range(rounds):
+        name, drawn = rng.choice(names), None
+        verb = rng.choice(["try", "try", "try", "try", "aim", "keep", "keep", "draw"])
+        source, promised = trials.get(name, (sources.get(name, ""), None))
+        if verb == "aim":
+            star = rng.choice([1, 3, 5, 7])
+            assert ask(name, f"aim {star}") == aim_reply(name, source, star), (sources, source)
+        elif verb == "keep":
+            due = "ok" if promised == try_reply(name, source) else "error stale"
+            due = due if promised else "error missing"
+            kept[due] += 1
+            preview = ask(name, "preview")
+            assert preview.startswith("ok <svg" if promised else due)
+            assert ask(name, "keep").startswith(due), (sources, source)
+            if due == "ok":
+                drawn = source
+                assert ask(name, "picture") == preview
+        else:
+            source = programs.random_source(rng)
+            reply = ask(name, f"{verb} {source}")
+            assert reply.startswith(programs.verdict(source)), (source, reply)
+            if verb == "try" and reply.startswith("ok"):
+                assert reply == try_reply(name, source), (sources, source, reply)
+                trials[name] = source, reply
+            elif reply == "ok":
+                drawn = source
+
+        if drawn:
+            trials.pop(name, None)
+        check_everyone(name, drawn)
+    return kept
+
+
 sources, traced, moved_by, verdicts = {}, {}, {}, Counter()
 with club.server(names + ["projector"], marks):
     clients = {name: club.watcher(name) for name in names}
@@ -90,20 +201,7 @@ with club.server(names + ["projector"], marks):
         verdicts[verdict] += 1
         reply = clients[editor].ask(f"draw {source}")
         assert reply.startswith(verdict), (source, reply)
-
-        before = traced
-        if verdict == "ok":
-            sources[editor] = source
-            traced = run_one_turtle(sources)
-            for name in traced:
-                if name not in before or before[name][0] != traced[name][0]:
-                    moved_by[name] = editor
-
-        assert projector.news() == updates_between(before, traced), source
-        check(projector, traced, moved_by)
-        check(clients[rng.choice(names)], traced, moved_by)
-        for name in sources:
-            assert projector.ask(f"show {name}") == f"ok {sources[name]}", source
+        check_everyone(editor, source if verdict == "ok" else None)
 
     assert len(verdicts) == 4 and min(verdicts.values()) >= 10, verdicts
 
@@ -113,3 +211,12 @@ with club.server(names, marks) as process:
     check(club.watcher("ann"), run_one_turtle(sources), moved_by)
     process.terminate()
     assert process.wait(10) == 0
+
+# Trials get a new drawing, so that some are made by children who have no stretch.
+shutil.rmtree("data")
+sources, traced, moved_by = {}, {}, {}
+with club.server(names + ["projector"], marks):
+    clients = {name: club.watcher(name) for name in names}
+    projector = club.watcher("projector")
+    kept = experiment(600)
+    assert len(kept) == 3 and min(kept.values()) >= 10, kept
