@@ -22,10 +22,24 @@ pub fn aim(sheet: Page, from: Pose, star: Size) -> Advice {
 
 // This tries every shot. The sines are rounded, so trigonometry could pick the wrong one.
 fn best_shot(from: Pose, star: Mark) -> Shot {
+  // **Nearest.** No other shot ends nearer to the star's center, or would win a tie.
+  claim every other: Shot { result.rank(from, star) <= other.rank(from, star) }
+
   var best = Shot { turn: 0, distance: 0 }
   var least = best.squared_gap(from, star)
   for turn in -179..181 {
+    invariant least == best.rank(from, star).0
+    invariant every other: Shot {
+      other.turn >= turn or best.rank(from, star) <= other.rank(from, star)
+    }
+
     for distance in 0..max_length + 1 {
+      invariant least == best.rank(from, star).0
+      invariant every other: Shot {
+        (other.turn, other.distance) >= (turn, distance)
+          or best.rank(from, star) <= other.rank(from, star)
+      }
+
       shot = Shot { turn, distance }
       gap = shot.squared_gap(from, star)
       if gap < least or (gap == least and shot.wins_tie_with(best)) {
@@ -44,6 +58,8 @@ fn Shot.end_from(self, from: Pose) -> Point {
 
 // Returns the square of the distance from the stroke's end to the star's center.
 fn Shot.squared_gap(self, from: Pose, star: Mark) -> i128 {
+  claim result == @rank(from, star).0
+
   end = @end_from(from)
   (across, up) = (i128(end.x - star.x * units_per_step), i128(end.y - star.y * units_per_step))
   across * across + up * up
@@ -54,4 +70,11 @@ fn Shot.wins_tie_with(self, other: Shot) -> Bool {
   if @distance != other.distance { return @distance < other.distance }
   if @turn.abs() != other.turn.abs() { return @turn.abs() < other.turn.abs() }
   @turn > other.turn
+}
+
+// The best shot has the lowest rank.
+spec fn Shot.rank(self, from: Pose, star: Mark) -> (Int, Int, Int, Int) {
+  end = from.spot_ahead(@turn, @distance)
+  (across, up) = (end.x - star.x * 1_000_000, end.y - star.y * 1_000_000)
+  (across * across + up * up, @distance, max(@turn, -@turn), -@turn)
 }

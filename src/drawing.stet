@@ -160,6 +160,18 @@ pub spec fn Drawing.is_edit_of(self, before: Drawing, editor: Str, source: Str) 
   }
 }
 
+// So an edit of a copy gives the very drawing that the real edit would.
+pub proof fn an_edit_gives_one_drawing(
+  before: Drawing,
+  editor: Str,
+  source: Str,
+  a: Drawing,
+  b: Drawing,
+) {
+  require a.is_edit_of(before, editor, source), b.is_edit_of(before, editor, source)
+  claim a == b
+}
+
 pub spec fn Drawing.has_stretch(self, owner: Str) -> Bool {
   any stretch in @stretches { stretch.owner == owner }
 }
@@ -185,8 +197,19 @@ pub fn Drawing.is_hit(self, mark: Int) -> Bool {
 
 // Returns the owner of the first stretch that touches a mark.
 pub fn Drawing.first_to_hit(self, mark: Size) -> Name? {
+  claim (result is not none) == @is_hit(mark)
+  claim if result is some(owner) { @is_first_to_hit(owner, mark) }
+
   place = try @stretches.find_where(stretch => stretch.hits.has(mark))
   @stretches[place].owner
+}
+
+pub spec fn Drawing.is_first_to_hit(self, owner: Str, mark: Size) -> Bool {
+  any place, stretch in @stretches {
+    stretch.owner == owner
+      and stretch.hits.has(mark)
+      and every earlier in 0..place { not @stretches[earlier].hits.has(mark) }
+  }
 }
 
 spec fn Drawing.is_hit_as(self, kind: page.Kind, mark: Int) -> Bool {

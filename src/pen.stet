@@ -49,6 +49,14 @@ pub spec fn Point.spot(self) -> Spot { Spot { x: @x, y: @y } }
 
 spec fn sine(degrees: Int) -> Int { sines[degrees.floor_mod(360)] }
 
+// Where the pen is after one turn and one stroke, by the rule that README.md gives mirrors.
+pub spec fn Pose.spot_ahead(self, turn: Int, length: Int) -> Spot {
+  Spot {
+    x: @point.x + length * sine(@heading + turn),
+    y: @point.y + length * sine(@heading + turn + 90),
+  }
+}
+
 // Where the pen is after this many strokes, by the rule that README.md gives mirrors.
 spec fn Path.spot_after(self, start: Pose, count: Int) -> Spot {
   if not 1 <= count <= @strokes.size { return start.point.spot() }

@@ -176,7 +176,17 @@ pub fn State.draw(edit self, tx: saved_state.Tx, source: Str, promised: Outcome?
     and (succeeds or fails Stale(_))
       == (program.is_working(source) and was.has_room_for(tx.user_id))
 
-  claim if fails Stale(_) { promised is not none }
+  // **As tried.** An edit that goes in does exactly what was promised, and one is only stale if it
+  // wouldn't.
+  claim if succeeds and promised is some(told) and (old self).shown() is some(was) {
+    @shown() is some(now) and told.describes(was, now, tx.user_id)
+  }
+
+  claim if fails Stale(_) {
+    promised is some(told) and (old self).shown() is some(was) and any edited: Drawing {
+      edited.is_edit_of(was, tx.user_id, source) and not told.describes(was, edited, tx.user_id)
+    }
+  }
 
   // **What's shown.** Everyone now sees the edited drawing, and the saved rows agree with it.
   claim if succeeds and (old self).shown() is some(was) {
@@ -190,6 +200,13 @@ pub fn State.draw(edit self, tx: saved_state.Tx, source: Str, promised: Outcome?
   var after = copy before.value
   place = after.draw(editor, program.compile(source))
   if promised is some(outcome) and trying.outcome_of(before, after, place) != outcome {
+    proof trying.an_edit_has_one_outcome(
+      before,
+      after,
+      editor,
+      outcome,
+      trying.outcome_of(before, after, place),
+    )
     fail Stale {}
   }
 

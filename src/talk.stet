@@ -146,8 +146,10 @@ fn draw(child: Child, edit trial: Trial?, source: Str, promised: Outcome? = none
   claim (result == "ok") == (saved_state.Database.change returned _)
 
   // That edit is of just the program that they sent, and wasn't refused.
-  claim before state.State.draw(_, _, drawn) { drawn == source }
+  claim before state.State.draw(_, _, drawn, held_to) { drawn == source and held_to == promised }
   claim if result == "ok" { state.State.draw returned _ }
+
+  claim if result == "ok" { trial is none } else { identical(trial, old trial) }
 
   database.change(child.author, (state, tx) => state.draw(tx, source, promised)) catch e {
     return match e {
@@ -182,7 +184,20 @@ fn render_picture(edit connection: listener.Connection, picture: Frozen<Drawing>
   cores.compute(() => "ok {svg.render(picture).text()}") else fail listener.EndReason.aborted
 }
 
+// ## Trials
+
 fn try_out(name: Name, edit trial: Trial?, source: Str) -> Text {
+  // **In private.** Like `preview` and `aim`, this only reads the store.
+  claim never uses saved_state.Store except [saved_state.Database.state]
+
+  // A new trial is of the program that was sent, and holds just what the reply says.
+  claim before Trial.new(_, editor, commands) { editor == name and commands.source == source }
+  claim if succeeds and result.starts_with("ok") {
+    trial is some(held) and result == tried_reply(held)
+  } else {
+    identical(trial, old trial)
+  }
+
   working = program.compile(source) catch fault { return "error {fault}" }
   picture = database.state().picture()
   computed = cores.compute(() => Trial(picture, name, working)) catch drawing.Full(_) {
@@ -191,10 +206,14 @@ fn try_out(name: Name, edit trial: Trial?, source: Str) -> Text {
 
   tried = computed else fail listener.EndReason.aborted
   trial = tried
-  "ok {wire.outcome_words(tried.outcome)}"
+  tried_reply(tried)
 }
 
+fn tried_reply(tried: Trial) -> Text { "ok {wire.outcome_words(tried.outcome)}" }
+
 fn preview(edit connection: listener.Connection, name: Name, trial: Trial?) -> Text {
+  claim never uses saved_state.Store except [saved_state.Database.state]
+
   tried = trial else return no_trial_reply
   picture = database.state().picture()
   computed = cores.compute(() => Frozen.of(tried.drawn_on(picture, name))) catch drawing.Full(_) {
@@ -205,6 +224,8 @@ fn preview(edit connection: listener.Connection, name: Name, trial: Trial?) -> T
 }
 
 fn aim(name: Name, trial: Trial?, number: Str) -> Text {
+  claim never uses saved_state.Store except [saved_state.Database.state]
+
   picture = database.state().picture()
   star = wire.find_star(picture.page, number) else return "error missing no star has that number"
   from = if trial is some(tried) { tried.end_in(picture, name) } else { picture.end_for(name) }
@@ -214,6 +235,14 @@ fn aim(name: Name, trial: Trial?, number: Str) -> Text {
 }
 
 fn keep(child: Child, edit trial: Trial?) -> Text {
+  // **As tried.** The edit is of the trial's program, and is held to the trial's outcome.
+  claim before state.State.draw(_, _, drawn, held_to) {
+    old trial is some(held) and drawn == held.program.source and held_to == held.outcome
+  }
+
+  claim (result == "ok") == (saved_state.Database.change returned _)
+  claim if result == "ok" { state.State.draw returned _ }
+
   tried = trial else return no_trial_reply
   draw(child, edit trial, tried.program.source, promised: tried.outcome)
 }

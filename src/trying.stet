@@ -13,10 +13,82 @@ pub data HitChange { mark: Size, kind: page.Kind, is_hit: Bool, owner: Name }
 // when their replies are.
 pub data Outcome { score: Score, end: Pose, moves: Size, changes: List<HitChange> }
 
+// Whether this is the whole truth about an edit, as README.md words the reply to a `try`.
+pub spec fn Outcome.describes(self, before: Drawing, after: Drawing, editor: Str) -> Bool {
+  has_end = any stretch in after.stretches { stretch.owner == editor and stretch.end == @end }
+  moves =
+    range_list(0, before.stretches.size).count(place => moves_another(before, after, editor, place))
+
+  lists_only_changes = every change in @changes {
+    (hit, missed) = if change.is_hit { (after, before) } else { (before, after) }
+    change.mark < after.page.marks.size
+      and change.kind == after.page.marks[change.mark].kind
+      and hit.is_first_to_hit(change.owner, change.mark)
+      and not missed.is_hit(change.mark)
+  }
+
+  lists_every_change = every mark in 0..after.page.marks.size {
+    before.is_hit(mark) == after.is_hit(mark) or any change in @changes { change.mark == mark }
+  }
+
+  is_in_order = every later, change in @changes {
+    every earlier in 0..later { @changes[earlier].mark < change.mark }
+  }
+
+  @score == after.score()
+    and has_end
+    and @moves == moves
+    and lists_only_changes
+    and lists_every_change
+    and is_in_order
+}
+
+// So an outcome that differs from the true one is untrue.
+pub proof fn an_edit_has_one_outcome(
+  before: Drawing,
+  after: Drawing,
+  editor: Str,
+  a: Outcome,
+  b: Outcome,
+) {
+  claim if a.describes(before, after, editor) and b.describes(before, after, editor) { a == b }
+
+  if not (a.describes(before, after, editor) and b.describes(before, after, editor)) { return }
+  prove every change in a.changes {
+    any other in b.changes { other.mark == change.mark }
+  }
+
+  prove every change in b.changes {
+    any other in a.changes { other.mark == change.mark }
+  }
+
+  prove every change in a.changes {
+    every other in b.changes { other.mark != change.mark or other == change }
+  }
+
+  same_members_sorted(a.changes, b.changes, (x, y) => x.mark < y.mark)
+}
+
+spec fn moves_another(before: Drawing, after: Drawing, editor: Str, place: Int) -> Bool {
+  0 <= place < min(before.stretches.size, after.stretches.size)
+    and before.stretches[place].owner != editor
+    and before.stretches[place].start != after.stretches[place].start
+}
+
 // A program, and what it would have done when it was tried.
 pub type Trial { pub readonly program: Program, pub readonly outcome: Outcome }
 
 pub fn Trial.new(picture: Drawing, editor: Name, take working: Program) -> Trial fails Full {
+  claim succeeds == picture.has_room_for(editor)
+
+  // **A true trial.** Its outcome is that of the edit that `draw` would make.
+  claim if succeeds {
+    result.program == old working and any edited: Drawing {
+      edited.is_edit_of(picture, editor, result.program.source)
+        and result.outcome.describes(picture, edited, editor)
+    }
+  }
+
   var after = copy picture
   place = after.draw(editor, working)
   Trial { program: working, outcome: outcome_of(picture, after, place) }
@@ -24,6 +96,9 @@ pub fn Trial.new(picture: Drawing, editor: Name, take working: Program) -> Trial
 
 // Returns the drawing that this trial would make of `picture`.
 pub fn Trial.drawn_on(self, picture: Drawing, editor: Name) -> Drawing fails Full {
+  claim succeeds == picture.has_room_for(editor)
+  claim if succeeds { result.is_edit_of(picture, editor, @program.source) }
+
   var after = copy picture
   _ = after.draw(editor, @program)
   after
@@ -39,6 +114,13 @@ pub data Stale {}
 
 // Returns what an edit of the stretch at `place` has done.
 pub fn outcome_of(before: Drawing, after: Drawing, place: Size) -> Outcome {
+  proved require place < after.stretches.size and before.stretches.size <= after.stretches.size
+  proved require every i, was in before.stretches {
+    was.owner != after.stretches[place].owner or after.stretches[i].start == was.start
+  }
+
+  claim result.describes(before, after, after.stretches[place].owner)
+
   var moves = 0
   for i, was in before.stretches {
     if after.stretches[i].start != was.start { moves += 1 }
@@ -46,6 +128,10 @@ pub fn outcome_of(before: Drawing, after: Drawing, place: Size) -> Outcome {
 
   var changes = List<HitChange>()
   for mark in 0..after.page.marks.size {
+    invariant every done in 0..mark {
+      before.is_hit(done) == after.is_hit(done) or any change in changes { change.mark == done }
+    }
+
     if hit_change(before, after, mark) is some(change) { changes.push(change) }
   }
 
