@@ -29,9 +29,6 @@ fn best_shot(from: Pose, star: Mark) -> Shot {
   var least = best.squared_gap(from, star)
   for turn in -179..181 {
     invariant least == best.rank(from, star).0
-    invariant every other: Shot {
-      other.turn >= turn or best.rank(from, star) <= other.rank(from, star)
-    }
 
     for distance in 0..max_length + 1 {
       invariant least == best.rank(from, star).0

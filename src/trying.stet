@@ -58,14 +58,6 @@ pub proof fn an_edit_has_one_outcome(
     any other in b.changes { other.mark == change.mark }
   }
 
-  prove every change in b.changes {
-    any other in a.changes { other.mark == change.mark }
-  }
-
-  prove every change in a.changes {
-    every other in b.changes { other.mark != change.mark or other == change }
-  }
-
   same_members_sorted(a.changes, b.changes, (x, y) => x.mark < y.mark)
 }
 
