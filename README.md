@@ -41,6 +41,23 @@ To save the picture:
 
     printf 'hello bo-0123456789abcdef\npicture\nbye\n' | nc 127.0.0.1 9000 | grep -o '<svg.*' > club.svg
 
+## Try it first
+A child can try, look and aim in private, and then keep the result. Here Ann has drawn `forward 100`,
+and Bo has drawn `forward 50` after her. Her first idea would swing him off a star and into a pond:
+
+    > try forward 100 turn 60 forward 50
+    ok score 0 5 1 playing; end 43.30125 125 60; moves 1; -star 1 bo; +pond 6 bo
+    > try forward 150
+    ok score 1 5 0 playing; end 0 150 0; moves 1
+    > aim 5
+    ok turn -99 forward 304
+    > try forward 150 turn -99 forward 304
+    ok score 2 5 0 playing; end -300.257152 102.444064 261; moves 1; +star 5 ann
+    > preview
+    ok <svg …
+    > keep
+    ok
+
 ## Pen commands
 The page is 800 by 600 steps, with y upward. The first stretch starts in its middle, at 0 0, facing up.
 
@@ -60,14 +77,33 @@ A request is a line of UTF-8, and gets one line that begins with `ok` or with `e
 |-|-|
 | `hello TOKEN` | `ok NAME`. This has to come first, and an error closes the connection. |
 | `draw COMMANDS` | `ok`, once your program has been replaced and saved. Your first goes at the end. |
+| `try COMMANDS` | `ok score …; end X Y HEADING; moves N`, and any marks gained or lost. It says what `draw` would do now, and refuses what `draw` would. |
+| `preview` | `ok SVG`, which is the picture as it would be if your trial were drawn now. |
+| `aim M` | `ok turn T forward D`, which are the commands to add to reach star M. |
+| `keep` | `ok`, once your trial has been drawn and saved. If trying it now would give another reply than you got, it's `error stale`, or `error full` if the last place has gone. |
 | `show`, `show NAME` | `ok COMMANDS`, which is your working program or someone else's. |
 | `watch` | `ok`, then a complete redraw, and from then on updates between the replies. |
 | `picture` | `ok SVG` |
 | `bye` | `ok`, and the connection closes. |
 
-The error words are `hello`, `token`, `request`, `broken`, `overlong`, `full`, `missing`, `busy`,
-`unsaved` and `unsure`, and a reason for people follows. An error changes nothing, except that after
-`unsure` the program may have been saved.
+The error words are `hello`, `token`, `request`, `broken`, `overlong`, `full`, `missing`, `stale`,
+`busy`, `unsaved` and `unsure`, and a reason for people follows. An error changes nothing, except that
+after `unsure` the program may have been saved.
+
+Your *trial* is the last `try` that got `ok` on this connection. It's never saved, and it ends when
+the connection closes, or its `draw` or `keep` gets `ok`. With no trial, `preview` and `keep` get
+`error missing`.
+
+In the reply to `try`, the score and your stretch's end are written as in updates, and `moves` counts
+the other stretches whose start would change in position or heading. Then, in order of number, comes
+each mark that the club would begin or cease to hit, as in `; -star 1 bo; +pond 6 bo`. The name is the
+owner of the first stretch that would touch it, or for `-`, that touches it now.
+
+`aim` starts where your trial would now end, or else where your stretch ends, or else where a new one
+would begin. Of all whole T from -179 to 180 and D from 0 to 1000, it gives the pair that ends nearest
+the star's center. Ties go to the smaller D, then the smaller turn, then a right turn. It adds
+`; pond N` for each pond that the stroke would touch, in order of number, and then `; misses` if it
+wouldn't touch the star. Anything but a star's number, as `watch` writes it, gets `error missing`.
 
 | Update | What a mirror does |
 |-|-|
@@ -94,8 +130,8 @@ HEADING + TURN.
   makes just the strokes and the turn that its commands say. [src/meaning.stet](src/meaning.stet)
   has those rules in full. Finding the program in a request's line, and an error's column and
   wording, are only tested.
-- A refused program changes nothing. A working one is taken, unless the drawing has no room for it.
-  Being refused as `busy` or `unsaved` is only tested.
+- A refused program changes nothing. A working one is taken, unless the drawing has no room for it,
+  or it's a stale trial. Being refused as `busy` or `unsaved` is only tested.
 
 **The drawing**
 - Each stretch begins exactly where the previous one ends, facing the same way, and its points are
@@ -105,6 +141,19 @@ HEADING + TURN.
 - Of the stretches already there, an edit puts its editor's name on just those whose start it moves.
 - A stretch's hits are exactly the stars and ponds that some point of its line is on, where it now
   lies. The score counts each once, and the club wins exactly when every star is hit and no pond is.
+
+**Trials**
+- The score, end, moves and marks that are worked out for a trial are exactly those of the edit that
+  `draw` would make, and the drawing that's made for a preview is the one that it would give.
+- When `keep` says `ok`, it drew the trial's program, and that edit had exactly the score, end, moves
+  and marks that the reply to `try` was written from, whatever edits came between. A trial is only
+  stale if one of those would differ.
+- Answering `try`, `preview` or `aim` can only read the store, which holds all that's saved and the
+  drawing that everyone sees.
+- From a given start, no turn and stroke in range end nearer the star than `aim`'s, or win a tie.
+  Choosing that start and the star, and the ponds and `misses`, are only tested.
+- That these requests start from the current drawing, the words of their replies, and that a trial
+  belongs to one connection are only tested.
 
 **Every change to the saved data, including any that's added later**
 - A program is only written by a change that's made in its owner's name, and a move is only put down
@@ -134,13 +183,13 @@ panic.
 - Overflow, and the depth of nested repeats. An edit that failed such a check wouldn't be saved.
 
 ## What's only tested
-- The whole way from a request to a mirror. A script makes random edits, spoils many of them, and
-  compares the replies, the updates and the mirrors with a reader and a turtle of its own.
+- The whole way from a request to a mirror. A script makes random edits and trials, spoils many of
+  them, and compares the replies, the updates and the mirrors with a reader and a turtle of its own.
 - That in a club that's accepted, each child can sign in and has a stretch of their own.
 - That no reply depends on what a token is, nor is one logged or saved.
 - That a crowd of waiting connections, a child's or a stranger's, keeps no other child out.
 - That a stretch outlasts a change of token and its child's being dropped, and that the last edit
   from a child's connections wins.
-- The allowance of `draw`, `watch` and `picture`, slow watchers, and children who edit at once.
+- The allowance of requests, slow watchers, and children who edit at once.
 - That a confirmed edit survives a crash, a power loss or a full disk.
 - The SVG, reading a page, and the largest drawing that the limits allow.
