@@ -9,9 +9,10 @@ SPEC.md is a short brief, so these were decided here.
 - **What if an edit swings someone into a pond, or off the page?** It's accepted, and the hit is
   shown. Otherwise a later child's stretch could forbid an earlier child's edit.
 - **What's overlong?** A program of over 4,000 bytes, or one that takes over 5,000 commands to run.
-- **What if the last place goes while a child with no stretch has a trial?** `preview` gets
-  `error full`, as `keep` does, since there's no such picture. `aim` still answers, with or without a
-  trial, as if there were a place at the end.
+- **How is a stretch with `face` sent?** Its shape changes when it's swung, but rule 5 says that it
+  isn't sent again. So each heading after a `face` is written with `@`, as in `@90:50`, and a mirror
+  doesn't swing those. A mirror program that was written before `face` has to learn `@` to show a
+  drawing that uses it.
 
 ## What must always hold
 1. My stretch begins exactly where the one before it ends, facing the same way.
@@ -27,12 +28,17 @@ SPEC.md is a short brief, so these were decided here.
 10. When `keep` says `ok`, my edit did exactly what my `try` said, even if others were editing at
     that moment.
 11. Trying, previewing and aiming change nothing that anyone else can see, and nothing that's saved.
+12. After `face N`, my pen points at heading N on the page, and is where it was.
 
 ## Other rules
 - A `draw` or a `try` with no commands is refused. To leave a stretch empty, draw `turn 0`.
 - Nobody may clear another's stretch, the leader included.
 - A stale trial can still be previewed and aimed from, and neither makes it fresh. It can be kept if
   the drawing changes again so that its reply is true once more.
+- A trial with `face` can give the same reply from another start. It's then not stale, even if its line
+  isn't the one that was previewed.
+- Once the last place has gone, a child with a trial but no stretch gets `error full` from `preview`.
+  `aim` still answers, with or without a trial, as if there were a place at the end.
 - A `draw` or a `keep` on one of a child's connections doesn't end the trial on another.
 - `aim` doesn't check that a program has room for the two commands that it gives.
 - Pen commands can be in either case, with spaces or tabs between them. Requests and names have to
@@ -40,7 +46,9 @@ SPEC.md is a short brief, so these were decided here.
 - After `hello`, any line of over 4,096 bytes gets `error overlong`.
 - A number can begin with `+` or `-`, and has to fit in 64 bits. A repeat's count can't be negative.
 - The edge of a star or a pond counts as a hit, and so does a dot made by `forward 0`. A stretch that
-  only turns hits nothing.
+  only turns or faces hits nothing.
+- A stretch that begins with `face` still starts at the heading that the one before it ends with. If
+  only that heading changes, the stretch counts as moved, though its line stays where it was.
 - A mark counts once in the score, however many stretches touch it. A later edit can undo a win.
 - Marks may overlap. The picture puts a pond over a star, and otherwise the smaller on top.
 - A slow watcher skips to the latest drawing, so it sees only the last editor to move each stretch.
