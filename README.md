@@ -110,7 +110,7 @@ wouldn't touch the star. Anything but a star's number, as `watch` writes it, get
 | `page WIDTH HEIGHT` | Forgets everything. A complete redraw begins with this. |
 | `star M X Y RADIUS`, `pond M X Y RADIUS` | Adds mark number M, which is a disc. |
 | `stretch N X Y HEADING BY OWNER TURN H:LENGTH …` | Adds or replaces stretch N, with no hits. |
-| `move N X Y HEADING BY` | Gives stretch N a new start, and keeps its shape and hits. |
+| `move N X Y HEADING BY` | Gives stretch N a new start, and keeps its strokes, TURN and hits. |
 | `hits N M …` | Replaces the list of marks that stretch N touches. |
 | `score STARS_HIT STARS PONDS_HIT playing` or `… won` | Ends a batch. The mirror is whole, and can be shown. |
 
@@ -119,6 +119,9 @@ the child whose edit last moved it, or its owner if none has. Each `H:LENGTH` is
 LENGTH times the sine of HEADING + H to x, and LENGTH times the cosine to y. Round the sine and the
 cosine to six places first, and your points will be exactly the server's. The stretch ends facing
 HEADING + TURN.
+
+An H or a TURN that begins with `@` is a heading on the page, so don't add HEADING to it. The stroke
+`@90:50` goes 50 steps to the right, wherever a `move` puts its stretch.
 
 ## What's proved
 **Signing in**

@@ -50,7 +50,8 @@ fn best_shot(from: Pose, star: Mark) -> Shot {
 }
 
 fn Shot.end_from(self, from: Pose) -> Point {
-  Stroke { heading: pen.turned(0, @turn), length: @distance }.end_from(from.point, from.heading)
+  stroke = Stroke { direction: :from_start(pen.turned(0, @turn)), length: @distance }
+  stroke.end_from(from.point, from.heading)
 }
 
 // Returns the square of the distance from the stroke's end to the star's center.

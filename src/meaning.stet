@@ -78,8 +78,9 @@ spec fn laps(times: Int, body: [Action]) -> [Action] {
 // ## Paths
 
 // Which way a pen that started out facing 0 has been turned.
-spec fn facing(actions: [Action]) -> Int {
-  actions.sum(action => if action is :turn(degrees) { degrees } else { 0 }).floor_mod(360)
+spec fn facing(actions: [Action]) -> Direction {
+  total = actions.sum(action => if action is :turn(degrees) { degrees } else { 0 })
+  :from_start(total.floor_mod(360))
 }
 
 // Each forward makes one stroke, in the direction that the turns before it add up to.
@@ -87,7 +88,7 @@ spec fn strokes_of(actions: [Action]) -> [Stroke] {
   last = actions.last() else return []
   earlier = actions[..actions.size - 1]
   :forward(length) = last else return strokes_of(earlier)
-  strokes_of(earlier) + [Stroke { heading: facing(earlier), length }]
+  strokes_of(earlier) + [Stroke { direction: facing(earlier), length }]
 }
 
 spec fn is_path_of(path: Path, actions: [Action]) -> Bool {

@@ -75,7 +75,7 @@ test "hits agree with walking along the stroke" (
   heading: Heading,
   length: Length,
 ) {
-  path = pen.Path { strokes: [Stroke { heading, length }] }
+  path = pen.Path { strokes: [Stroke { direction: :from_start(heading), length }] }
   line = path.line_from(Pose { point: at(x, y), heading: 0 })
   is_hit = Page { marks: [mark] }.hits(line.points) == [0]
 

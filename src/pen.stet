@@ -16,10 +16,14 @@ pub const home = Pose { point: Point { x: 0, y: 0 }, heading: 0 }
 pub const max_length = 1_000
 pub type Length = Int where -max_length <= it <= max_length
 
-// A path is a shape with no place of its own. Its headings count from the one that it starts with,
-// and `turn` is the one that it ends with.
-pub data Stroke { heading: Heading, length: Length }
-pub data Path { strokes: List<Stroke> = [], turn: Heading = 0 }
+// Which way the pen points along a path. That counts either from the heading that the path starts
+// with, and so swings with it, or from the top of the page.
+pub type Direction = from_start(Heading) | on_page(Heading)
+
+// A path has no place of its own, so it's the same wherever it starts. `turn` is the direction that
+// it ends with.
+pub data Stroke { direction: Direction, length: Length }
+pub data Path { strokes: List<Stroke> = [], turn: Direction = :from_start(0) }
 
 // This is the only rounding there is. README.md gives mirrors the same rule.
 const sines: List<Int> = List.filled_by(360, degrees => {
@@ -33,9 +37,26 @@ pub fn turned(heading: Heading, degrees: Int) -> Heading {
   (heading + degrees.floor_mod(360)) % 360
 }
 
+pub fn Direction.turned_by(self, degrees: Int) -> Direction {
+  match self {
+    :from_start(heading) => :from_start(turned(heading, degrees))
+    :on_page(heading) => :on_page(turned(heading, degrees))
+  }
+}
+
+// Returns the heading on the page, in a path that starts out facing `facing`.
+fn Direction.heading_from(self, facing: Heading) -> Heading {
+  claim result == @degrees_from(facing).floor_mod(360)
+
+  match self {
+    :from_start(heading) => turned(facing, heading)
+    :on_page(heading) => heading
+  }
+}
+
 // Returns where a stroke ends, in a path that starts out facing `facing`.
 pub fn Stroke.end_from(self, from: Point, facing: Heading) -> Point {
-  heading = turned(facing, @heading)
+  heading = @direction.heading_from(facing)
   Point { x: from.x + @length * sines[heading], y: from.y + @length * sines[turned(heading, 90)] }
 }
 
@@ -57,14 +78,22 @@ pub spec fn Pose.spot_ahead(self, turn: Int, length: Int) -> Spot {
   }
 }
 
+// Which way this points on the page, by the rule that README.md gives mirrors.
+pub spec fn Direction.degrees_from(self, facing: Int) -> Int {
+  match self {
+    :from_start(heading) => facing + heading
+    :on_page(heading) => heading
+  }
+}
+
 // Where the pen is after this many strokes, by the rule that README.md gives mirrors.
 spec fn Path.spot_after(self, start: Pose, count: Int) -> Spot {
   if not 1 <= count <= @strokes.size { return start.point.spot() }
-  Stroke { heading, length } = @strokes[count - 1]
+  Stroke { direction, length } = @strokes[count - 1]
   from = @spot_after(start, count - 1)
   Spot {
-    x: from.x + length * sine(start.heading + heading),
-    y: from.y + length * sine(start.heading + heading + 90),
+    x: from.x + length * sine(direction.degrees_from(start.heading)),
+    y: from.y + length * sine(direction.degrees_from(start.heading) + 90),
   }
 }
 
@@ -74,7 +103,7 @@ pub spec fn Path.spots_from(self, start: Pose) -> [Spot] {
 
 pub spec fn Path.leads(self, start: Pose, end: Pose) -> Bool {
   end.point.spot() == @spot_after(start, @strokes.size)
-    and end.heading == (start.heading + @turn).floor_mod(360)
+    and end.heading == @turn.degrees_from(start.heading).floor_mod(360)
 }
 
 pub fn Path.line_from(self, start: Pose) -> Line {
@@ -85,7 +114,7 @@ pub fn Path.line_from(self, start: Pose) -> Line {
     result.points[i + 1] == @strokes[i].end_from(result.points[i], start.heading)
   }
 
-  claim result.end.heading == (start.heading + @turn).floor_mod(360)
+  claim result.end.heading == @turn.degrees_from(start.heading).floor_mod(360)
 
   // **Exact points.** They're the ones that a mirror works out for itself.
   claim result.points.map(point => point.spot()) == @spots_from(start)
@@ -99,6 +128,6 @@ pub fn Path.line_from(self, start: Pose) -> Line {
     points.push(stroke.end_from(points[i], start.heading))
   }
 
-  end = Pose { point: points[@strokes.size], heading: turned(start.heading, @turn) }
+  end = Pose { point: points[@strokes.size], heading: @turn.heading_from(start.heading) }
   Line { points, end }
 }

@@ -1,5 +1,8 @@
 fn path_of(strokes: [(Heading, Length)], turn: Heading) -> Path {
-  Path { strokes: strokes.map(((heading, length)) => Stroke { heading, length }), turn }
+  Path {
+    strokes: strokes.map(((heading, length)) => Stroke { direction: :from_start(heading), length }),
+    turn: :from_start(turn),
+  }
 }
 
 test "a path is moved and swung to where it starts" {
@@ -10,6 +13,15 @@ test "a path is moved and swung to where it starts" {
     points: [start.point, Point { x: -9_999_999, y: 2 }, end],
     end: Pose { point: end, heading: 90 },
   }
+}
+
+test "a direction on the page isn't swung" {
+  var hook = path_of([(0, 10)], 0)
+  hook.strokes.push(Stroke { direction: :on_page(0), length: 4 })
+  hook.turn = :on_page(30)
+  (heading, x, y) = each((0, 0, 14), (90, 10, 4), (180, 0, -6), (270, -10, 4))
+  expect hook.line_from(Pose { ..home, heading }).end
+    == Pose { point: Point { x: x * 1_000_000, y: y * 1_000_000 }, heading: 30 }
 }
 
 expect path_of([(30, 2)], 30).line_from(home).end.point == Point { x: 1_000_000, y: 1_732_050 }
@@ -33,3 +45,6 @@ test "no sine is a close call to round" {
 expect turned(10, -20) == 350
 expect turned(359, Int.max_value()) == 6
 expect turned(0, Int.min_value()) == 352
+
+expect Direction.from_start(350).turned_by(20) == :from_start(10)
+expect Direction.on_page(10).turned_by(-20) == :on_page(350)

@@ -2,7 +2,7 @@
 part meaning, proofs/program
 
 import scan
-import ./pen { Length, Path, Stroke }
+import ./pen { Direction, Length, Path, Stroke }
 
 pub const max_source_size = 4_000
 
@@ -224,8 +224,8 @@ fn Turtle.act(edit self, action: Action) fails Fault {
   @commands_run += 1
   @done = proof_only(@done + [action])
   match action {
-    :forward(length) => @path.strokes.push(Stroke { heading: @path.turn, length })
-    :turn(degrees) => @path.turn = pen.turned(@path.turn, degrees)
+    :forward(length) => @path.strokes.push(Stroke { direction: @path.turn, length })
+    :turn(degrees) => @path.turn = @path.turn.turned_by(degrees)
     :lap => {}
   }
 }

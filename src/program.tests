@@ -1,8 +1,16 @@
-// Returns each stroke's heading and length, and then the last heading. Or else it returns the
+fn written(direction: Direction) -> Text {
+  match direction {
+    :from_start(heading) => "{heading}"
+    :on_page(heading) => "@{heading}"
+  }
+}
+
+// Returns each stroke's direction and length, and then the last direction. Or else it returns the
 // fault.
 fn outcome(source: Str) -> Text {
   path = (compile(source) catch fault { return "{fault}" }).path
-  (path.strokes.map(stroke => "{stroke.heading}:{stroke.length}") + ["{path.turn}"]).join(" ")
+  strokes = path.strokes.map(stroke => "{written(stroke.direction)}:{stroke.length}")
+  (strokes + [written(path.turn)]).join(" ")
 }
 
 expect outcome("") == "0"

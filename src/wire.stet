@@ -3,7 +3,7 @@ import ./aiming { Advice }
 import ./drawing { Score }
 import ./mirror { Update }
 import ./page { Page }
-import ./pen { Pose }
+import ./pen { Direction, Pose }
 import ./trying { Outcome }
 
 // These begin a complete redraw.
@@ -19,12 +19,24 @@ pub fn page_lines(sheet: Page) -> Text {
 pub fn update_line(update: Update) -> Text {
   match update {
     :stretch(place, owner, path, start, moved_by) => {
-      var line = "stretch {place + 1} {pose_words(start)} {moved_by} {owner} {path.turn}"
-      for stroke in path.strokes { line.add(" {stroke.heading}:{stroke.length}") }
+      var line = "stretch {place + 1} {pose_words(start)} {moved_by} {owner}"
+      add_direction(edit line, path.turn)
+      for stroke in path.strokes {
+        add_direction(edit line, stroke.direction)
+        line.add(":{stroke.length}")
+      }
+
       line + "\n"
     }
     :move(place, start, moved_by) => "move {place + 1} {pose_words(start)} {moved_by}\n"
     :hits(place, hits) => "hits {place + 1}{hits.map(hit => " {hit + 1}").join("")}\n"
+  }
+}
+
+fn add_direction(edit line: Text, direction: Direction) {
+  match direction {
+    :from_start(heading) => line.add(" {heading}")
+    :on_page(heading) => line.add(" @{heading}")
   }
 }
 
