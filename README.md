@@ -1,8 +1,8 @@
 # One Long Turtle Drawing
 
-A TCP server for a coding club's drawing. Each child owns a stretch of `forward`, `turn` and `repeat`
-commands, which starts where the previous child's ends, so every edit swings the rest. The club wins
-when the line passes through every star and touches no pond.
+A TCP server for a coding club's drawing. Each child owns a stretch of `forward`, `turn`, `face` and
+`repeat` commands, which starts where the previous child's ends, so every edit swings the rest. The
+club wins when the line passes through every star and touches no pond.
 
 ## Run it
 Give each child a name of their own and a random token, such as one from `openssl rand -hex 16`. A
@@ -65,7 +65,12 @@ The page is 800 by 600 steps, with y upward. The first stretch starts in its mid
 |-|-|
 | `forward N` | Draws N steps, up to 1000. A negative N goes backward. |
 | `turn N` | Turns N degrees to the right. A negative N turns left. |
+| `face N` | Points the pen at heading N, whichever way it was facing: 0 is up, 90 right, 180 down and 270 left. N wraps round, so -270 and 450 both mean 90. |
 | `repeat N [ … ]` | Runs the commands in the brackets N times. Repeats can nest. |
+
+`face` doesn't move the pen, or draw or hit anything. What comes after it, in later stretches too,
+goes on from that heading. So `face 90 forward 50` is a level road, which an earlier child's edit can
+slide but can't tilt.
 
 Numbers are whole. A program can have 4,000 bytes and run 5,000 commands, where each time round a
 repeat counts as one too. A drawing has room for 64 stretches, and a page for 64 stars and ponds.
@@ -121,7 +126,9 @@ cosine to six places first, and your points will be exactly the server's. The st
 HEADING + TURN.
 
 An H or a TURN that begins with `@` is a heading on the page, so don't add HEADING to it. The stroke
-`@90:50` goes 50 steps to the right, wherever a `move` puts its stretch.
+`@90:50` goes 50 steps to the right, wherever a `move` puts its stretch. They're written that way once
+the stretch has run a `face`, so `forward 20 face 90 forward 50 turn 10` has a TURN of `@100`, and the
+strokes `0:20 @90:50`.
 
 ## What's proved
 **Signing in**

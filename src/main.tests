@@ -64,7 +64,7 @@ test "a broken or overlong program leaves the last working one in place" {
     arrive(["ann"])
     expect send("ann", "draw forward 10") == "ok"
     expect send("ann", "draw forward 20 trun 5")
-      == "error broken at column 12: expected forward, turn or repeat"
+      == "error broken at column 12: expected forward, turn, face or repeat"
     expect send("ann", "draw repeat 9999 [turn 1]")
       == "error overlong a program can run 5000 commands"
     expect send("ann", "draw " + "turn 1 ".repeat(each(572, 9_000)))
@@ -916,5 +916,65 @@ test "three children try, aim, preview and keep on the meadow" {
     start([])
     sign_in("later", "ann")
     expect send("later", "keep") == no_trial and send("later", "show") == "ok {swing}"
+  })
+}
+
+// ## Facing
+
+test "three children point their pens on the meadow" {
+  with_server(() => {
+    start(["--listen", "127.0.0.1:8090", tokens + ",projector:projector-0123456789abcdef"])
+    arrive(["ann", "bo", "cy", "projector"])
+    _ = send("projector", "watch")
+
+    expect send("ann", "draw turn 37 face 0 forward 150") == "ok"
+    expect receive("projector")
+      == "stretch 1 0 0 0 ann ann @0 @0:150\nhits 1 1\nscore 1 5 0 playing"
+    expect send("ann", "show") == "ok turn 37 face 0 forward 150"
+
+    // Bo starts at a slant.
+    expect send("ann", "draw forward 100 turn 60") == "ok"
+    _ = receive("projector")
+    for face in ["face 90", "FACE -270", "face 450"] {
+      expect send("bo", "try {face} forward 50") == "ok score 0 5 0 playing; end 50 100 90; moves 0"
+    }
+
+    expect send("bo", "try forward 20 repeat 3 [face 0 forward 10 turn 90 forward 10]")
+      == "ok score 0 5 0 playing; end 47.3205 140 90; moves 0"
+
+    // He aims, previews and keeps.
+    expect send("bo", "try face 270") == "ok score 0 5 0 playing; end 0 100 270; moves 0"
+    expect send("bo", "aim 5") == "ok turn 0 forward 300"
+    expect send("bo", "try face 270 forward 300")
+      == "ok score 1 5 0 playing; end -300 100 270; moves 0; +star 5 bo"
+
+    previewed = send("bo", "preview")
+    expect send("bo", "keep") == "ok" and send("bo", "picture") == previewed
+    expect previewed.contains("points='0.00,-100.00 -300.00,-100.00'")
+    expect receive("projector")
+      == "stretch 2 0 100 60 bo bo @270 @270:300\nhits 2 5\nscore 1 5 0 playing"
+
+    // The next stretch goes on from his heading.
+    expect send("cy", "draw forward 50") == "ok"
+    expect receive("projector")
+      == "stretch 3 -300 100 270 cy cy 0 0:50\nhits 3 5\nscore 1 5 0 playing"
+    expect send("bo", "draw face 0") == "ok"
+    expect receive("projector")
+      == "stretch 2 0 100 60 bo bo @0\nmove 3 0 100 0 bo\nhits 3 1\nscore 1 5 0 playing"
+
+    // Nothing comes of a bad number, or of too many commands.
+    for source in ["face", "face up", "face 1.5", "face 9223372036854775808"] {
+      expect send("bo", "draw {source}").starts_with("error broken ")
+    }
+
+    expect send("bo", "try repeat 2500 [face 0]") == "ok score 1 5 0 playing; end 0 100 0; moves 0"
+    expect send("bo", "draw repeat 2500 [face 0] face 0").starts_with("error overlong ")
+    expect receive("projector") == ""
+
+    picture = send("ann", "picture")
+    send_sigterm()
+    start([])
+    sign_in("later", "ann")
+    expect send("later", "show bo") == "ok face 0" and send("later", "picture") == picture
   })
 }

@@ -3,7 +3,7 @@
 part of program
 
 // One of the commands that count toward the limit. Each time round a repeat is a `lap`.
-type Action = forward(Length) | turn(degrees: Int) | lap
+type Action = forward(Length) | turn(degrees: Int) | face(degrees: Int) | lap
 
 // What running a program does, with each repeat written out, or none if the program is broken.
 spec fn meaning(source: [u8]) -> [Action]? {
@@ -62,6 +62,10 @@ spec fn read_one(words: [List<u8>]) -> Reading? {
     return Reading { actions: [:turn(number)], rest: words[2..] }
   }
 
+  if verb == "face" {
+    return Reading { actions: [:face(number)], rest: words[2..] }
+  }
+
   if verb != "repeat" or number < 0 or not starts_with(words[2..], "[") { return none }
 
   body = try read_all(words[3..])
@@ -77,13 +81,19 @@ spec fn laps(times: Int, body: [Action]) -> [Action] {
 
 // ## Paths
 
-// Which way a pen that started out facing 0 has been turned.
+// Which way the pen points after these actions. That counts from its start until there's a face.
 spec fn facing(actions: [Action]) -> Direction {
-  total = actions.sum(action => if action is :turn(degrees) { degrees } else { 0 })
-  :from_start(total.floor_mod(360))
+  last = actions.last() else return :from_start(0)
+  before = facing(actions[..actions.size - 1])
+  match (before, last) {
+    (_, :face(degrees)) => :on_page(degrees.floor_mod(360))
+    (:from_start(heading), :turn(degrees)) => :from_start((heading + degrees).floor_mod(360))
+    (:on_page(heading), :turn(degrees)) => :on_page((heading + degrees).floor_mod(360))
+    (_, :forward(_) | :lap) => before
+  }
 }
 
-// Each forward makes one stroke, in the direction that the turns before it add up to.
+// Each forward makes one stroke, in the direction that the actions before it left the pen in.
 spec fn strokes_of(actions: [Action]) -> [Stroke] {
   last = actions.last() else return []
   earlier = actions[..actions.size - 1]

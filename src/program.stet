@@ -6,7 +6,7 @@ import ./pen { Direction, Length, Path, Stroke }
 
 pub const max_source_size = 4_000
 
-// Each forward and each turn that's run counts as one command, and so does each time round a
+// Each forward, turn and face that's run counts as one command, and so does each time round a
 // repeat.
 pub const max_commands = 5_000
 
@@ -60,7 +60,11 @@ pub fn compile(source: Str) -> Program fails Fault {
 
 // ## Reading
 
-type Command = forward(Length) | turn(degrees: Int) | repeat(times: Int, body: List<Command>)
+type Command =
+  | forward(Length)
+  | turn(degrees: Int)
+  | face(degrees: Int)
+  | repeat(times: Int, body: List<Command>)
 
 // A word runs up to a space or a bracket. Other children are shown the source, so any other blank
 // or control character has to end up in a word, where it's refused.
@@ -129,12 +133,13 @@ fn read_command(edit input: scan.Scanner) -> Command fails Fault {
       :forward(read_number(edit input, problem, n => Length.of(n)))
     }
     "turn" => :turn(read_number(edit input, "turn needs a whole number of degrees", n => n))
+    "face" => :face(read_number(edit input, "face needs a whole number of degrees", n => n))
     "repeat" => {
       problem = "repeat needs a whole number that's 0 or more"
       times = read_number(edit input, problem, n => if n >= 0 { n } else { none })
       :repeat(times, read_body(edit input))
     }
-    else => fail broken_here(at_word, "expected forward, turn or repeat")
+    else => fail broken_here(at_word, "expected forward, turn, face or repeat")
   }
 }
 
@@ -173,6 +178,7 @@ spec fn actions_of(command: Command) -> [Action] {
   match command {
     :forward(length) => [:forward(length)]
     :turn(degrees) => [:turn(degrees)]
+    :face(degrees) => [:face(degrees)]
     :repeat(times, body) => laps(times, body.flat_map(inner => actions_of(inner)))
   }
 }
@@ -199,6 +205,7 @@ fn Turtle.run(edit self, commands: [Command]) fails Fault {
     match command {
       :forward(length) => @act(:forward(length))
       :turn(degrees) => @act(:turn(degrees))
+      :face(degrees) => @act(:face(degrees))
       :repeat(times, body) => {
         spec before = @done
         for lap in 0..times {
@@ -226,6 +233,7 @@ fn Turtle.act(edit self, action: Action) fails Fault {
   match action {
     :forward(length) => @path.strokes.push(Stroke { direction: @path.turn, length })
     :turn(degrees) => @path.turn = @path.turn.turned_by(degrees)
+    :face(degrees) => @path.turn = :on_page(degrees.floor_mod(360))
     :lap => {}
   }
 }

@@ -23,18 +23,38 @@ expect outcome("repeat 2[repeat 2[forward 1 turn 10]turn 5]forward 2")
 
 expect outcome("repeat 0 [ repeat 999999 [ forward 1 ] ] turn 1") == "1"
 
+test "the directions after a face are on the page, and the ones before it aren't" {
+  expect outcome("turn 37 forward 1 face 90 forward 2 turn -100 forward 3")
+    == "37:1 @90:2 @350:3 @350"
+  expect outcome("face 10 turn 5 face 20") == "@20"
+  expect outcome("repeat 2 [forward 1 face 30 turn 5]") == "0:1 @35:1 @35"
+  expect outcome("repeat 0 [face 30] forward 1") == "0:1 0"
+}
+
+test "face takes any number that turn does, and wraps round" {
+  expect outcome(each("face 90", "FACE -270", "Face\t+450")) == "@90"
+  expect outcome("face 360") == "@0"
+  expect outcome("face 9223372036854775807") == "@7"
+  expect outcome("face -9223372036854775808") == "@352"
+}
+
 test "a broken program is told where and why" {
   forward = "forward needs a whole number from -1000 to 1000"
+  face = "face needs a whole number of degrees"
   for (source, column, problem) in [
-    ("forward 1 foward 2", 11, "expected forward, turn or repeat"),
-    ("forward10", 1, "expected forward, turn or repeat"),
-    ("[ turn 1 ]", 1, "expected forward, turn or repeat"),
-    ("turn 1 \rturn 2", 8, "expected forward, turn or repeat"),
+    ("forward 1 foward 2", 11, "expected forward, turn, face or repeat"),
+    ("forward10", 1, "expected forward, turn, face or repeat"),
+    ("[ turn 1 ]", 1, "expected forward, turn, face or repeat"),
+    ("turn 1 \rturn 2", 8, "expected forward, turn, face or repeat"),
     ("forward", 8, forward[..]),
     ("forward 1.5", 9, forward[..]),
     ("forward 1001", 9, forward[..]),
     ("forward -1001", 9, forward[..]),
     ("turn 99999999999999999999", 6, "turn needs a whole number of degrees"),
+    ("face", 5, face[..]),
+    ("face up", 6, face[..]),
+    ("face -9223372036854775809", 6, face[..]),
+    ("repeat 0 [face]", 15, face[..]),
     ("repeat -1 []", 8, "repeat needs a whole number that's 0 or more"),
     ("repeat 2 turn 1", 10, "repeat needs its commands between [ and ]"),
     ("repeat 2 [ repeat 3 [ turn 1 ]", 10, "this [ has no ]"),
@@ -49,6 +69,8 @@ test "a program can be as long as the limits, and no longer" {
   expect compile("turn 1".pad_end(4_001)) fails :too_much_text
   expect compile("repeat 2500 [forward 1]").path.strokes.size == 2_500
   expect compile("repeat 2500 [forward 1] turn 1") fails :too_many_commands
+  expect outcome("repeat 2500 [face 1]") == "@1"
+  expect compile("repeat 2500 [face 1] face 1") fails :too_many_commands
 }
 
 test "a repeat of nothing can't keep the server busy" {
@@ -61,12 +83,13 @@ test "repeats can nest as deep as the text allows" {
   expect compile("repeat 1[".repeat(444)) fails :broken(_, "this [ has no ]")
 }
 
-type Move = forward(Length) | turn(i16)
+type Move = forward(Length) | turn(i16) | face(i16)
 
 fn source_of(moves: [Move]) -> Text {
   words = moves.first_items(12).map(move => match move {
     :forward(length) => "forward {length} "
     :turn(degrees) => "turn {degrees} "
+    :face(degrees) => "face {degrees} "
   })
 
   words.join("")
