@@ -921,6 +921,51 @@ test "three children try, aim, preview and keep on the meadow" {
 
 // ## Facing
 
+test "a swing bends a stretch that has a face, but still sends just its new start" {
+  with_server(() => {
+    arrive(["ann", "bo", "cy"])
+    send_all("ann", ["draw turn 90"])
+    send_all("bo", ["draw forward 100 face 90 forward 140"])
+    send_all("cy", ["draw turn 0"])
+    var mirror = Mirror(send("cy", "watch"))
+
+    send_all("ann", ["draw turn 0"])
+    swing = receive("cy")
+    expect swing == """
+      stretch 1 0 0 0 ann ann 0
+      move 2 0 0 0 ann
+      hits 2 2
+      move 3 140 100 90 ann
+      score 0 1 1 playing
+      """
+    mirror.apply(swing)
+    expect mirror == complete_redraw()
+  })
+}
+
+test "a new heading goes no further than a stretch that begins with face" {
+  with_server(() => {
+    arrive(["ann", "bo", "cy"])
+    send_all("ann", ["draw turn 0"])
+    send_all("bo", ["draw face 0 forward 150"])
+    send_all("cy", ["draw forward 1", "watch"])
+
+    expect send("ann", "try turn 45\nkeep") == "ok score 1 1 0 won; end 0 0 45; moves 1\nok"
+    expect receive("cy") == "stretch 1 0 0 0 ann ann 45\nmove 2 0 0 45 ann\nscore 1 1 0 won"
+  })
+}
+
+test "a trial with face isn't stale from another start, unless its reply would differ" {
+  with_server(() => {
+    arrive(["ann", "bo"])
+    send_all("bo", ["try face 90 forward 50"])
+    send_all("ann", ["draw forward 1"])
+    expect send("bo", "keep") == stale
+    send_all("ann", ["draw turn 45"])
+    expect send("bo", "keep") == "ok"
+  })
+}
+
 test "three children point their pens on the meadow" {
   with_server(() => {
     start(["--listen", "127.0.0.1:8090", tokens + ",projector:projector-0123456789abcdef"])

@@ -71,3 +71,17 @@ with club.server(names, marks) as process:
 
 with club.server(names, marks):
     assert club.watcher(names[0]).mirror() == redraw
+
+    # Now each later stretch has a face halfway along, and an edit still only sends it a move.
+    half = "repeat 17 [" + "forward 1000 forward -1000 " * 73 + "]"
+    for name in names[1:64]:
+        assert club.Client(name).ask(f"draw {half} face 45 {half} forward 0") == "ok"
+
+    editor, watcher = club.Client(names[0]), club.watcher(names[1])
+    watcher.news()
+    for request in (f"try face 44 forward 1 {longest}", "aim 64", "preview", "keep", "picture"):
+        reply = timed(f"{request.split()[0]} with faces", lambda: editor.ask(request))
+        assert reply.startswith("ok"), reply
+
+    assert watcher.news() == [("stretch", 1)] + [("move", number) for number in range(2, 65)]
+    assert watcher.mirror() == club.watcher(names[2]).mirror()

@@ -44,27 +44,52 @@ def run_one_turtle(sources):
     traced = {}
     for name, source in sources.items():
         start, strokes, hits = (x, y, heading), [], set()
+        has_faced = False
+
+        def direction():
+            return f"@{heading}" if has_faced else str((heading - start[2]) % 360)
+
         for verb, amount in programs.run(source):
+            if verb == "face":
+                heading, has_faced = amount % 360, True
+                continue
             if verb == "turn":
                 heading = (heading + amount) % 360
                 continue
             dx, dy = (amount * part for part in stride(heading))
-            strokes.append(f"{(heading - start[2]) % 360}:{amount}")
+            strokes.append(f"{direction()}:{amount}")
             hits |= {i + 1 for i, mark in enumerate(marks) if touches(mark, x, y, dx, dy)}
             x, y = x + dx, y + dy
-        traced[name] = start, (str((heading - start[2]) % 360), *strokes), hits
+        traced[name] = start, (direction(), *strokes), hits
     return traced
+
+
+def end_in_mirror(start, path):
+    """Follows the words of a stretch, as README.md tells a mirror to."""
+    (x, y, heading), (turn, *strokes) = start, path
+
+    def on_page(word):
+        return int(word[1:]) if word.startswith("@") else (heading + int(word)) % 360
+
+    for stroke in strokes:
+        direction, length = stroke.split(":")
+        dx, dy = stride(on_page(direction))
+        x, y = x + int(length) * dx, y + int(length) * dy
+    return x, y, on_page(turn)
 
 
 def check(client, traced, moved_by):
     stretches, score = client.mirror()
     assert len(stretches) == len(traced)
+    end = (0, 0, 0)
     for number, (name, (start, path, hits)) in enumerate(traced.items(), 1):
         held = stretches[str(number)]
         x, y, heading = map(Decimal, held["start"])
         assert (x * MILLION, y * MILLION, heading) == start, (held, start)
         assert (held["owner"], held["moved_by"], held["path"]) == (name, moved_by[name], path), held
         assert [int(hit) for hit in held["hits"]] == sorted(hits), (held, hits)
+        assert start == end, (held, end)
+        end = end_in_mirror(start, held["path"])
 
     assert score == score_of(traced)
 

@@ -7,7 +7,7 @@ class Broken(Exception):
 
 
 def parse(source):
-    """Returns a list of ("forward", n), ("turn", n) and ("repeat", n, body)."""
+    """Returns a list of ("forward", n), ("turn", n), ("face", n) and ("repeat", n, body)."""
     words = iter(re.findall(r"[\[\]]|[^ \t\[\]]+", source))
     unclosed = [[]]
     for word in words:
@@ -19,7 +19,7 @@ def parse(source):
         if not re.fullmatch(r"[-+]?[0-9]+", digits) or not -(2**63) <= int(digits) < 2**63:
             raise Broken
         number = int(digits)
-        if verb == b"turn" or (verb == b"forward" and abs(number) <= 1000):
+        if verb in (b"turn", b"face") or (verb == b"forward" and abs(number) <= 1000):
             unclosed[-1].append((verb.decode(), number))
         elif verb == b"repeat" and number >= 0 and next(words, "") == "[":
             unclosed[-1].append(("repeat", number, body := []))
@@ -46,7 +46,7 @@ def unrolled(commands):
 
 
 def run(source):
-    """Yields each forward and turn that a working program makes."""
+    """Yields each forward, turn and face that a working program makes."""
     return unrolled(parse(source))
 
 
@@ -63,7 +63,7 @@ def verdict(source):
 # Making programs up
 
 ODD_WORDS = [
-    *"[ ] forward turn repeat fd forwards turn90 - + --1 1.5 1e2 0x10 1_0 ٣ 5° é".split(),
+    *"[ ] forward turn face repeat fd forwards turn90 face90 up - + --1 1.5 1e2 0x10 1_0 ٣ 5° é".split(),
     *"0 -0 +7 007 -1 1000 1001 -1000 -1001 5001".split(),
     *map(str, (2**63 - 1, 2**63, -(2**63), -(2**63) - 1)),
     "turn\u00a01",
@@ -76,7 +76,7 @@ ODD_WORDS = [
 def random_words(rng, depth):
     choices = [
         lambda: ["forward", rng.choice([0, 30, rng.randint(-60, 90)])],
-        lambda: ["turn", rng.choice([90, -90, rng.randint(-800, 800)])],
+        lambda: [rng.choice(["turn", "turn", "face"]), rng.choice([90, -90, rng.randint(-800, 800)])],
         lambda: ["repeat", rng.randint(0, 4), "[", *random_words(rng, depth - 1), "]"],
     ]
     commands = [rng.choice(choices[: 3 if depth else 2])() for _ in range(rng.randint(0, 4))]
