@@ -140,6 +140,8 @@ strokes `0:20 @90:50`.
   makes just the strokes and the turn that its commands say. [src/meaning.stet](src/meaning.stet)
   has those rules in full. Finding the program in a request's line, and an error's column and
   wording, are only tested.
+- Wherever a program starts, its line and its end are those of a turtle that obeys its commands one
+  by one. So after `face N`, the pen points at heading N on the page, and is where it was.
 - A refused program changes nothing. A working one is taken, unless the drawing has no room for it,
   or it's a stale trial. Being refused as `busy` or `unsaved` is only tested.
 
@@ -180,7 +182,7 @@ strokes `0:20 @90:50`.
 **Mirrors**
 - A mirror that applies the updates is the same as a complete redraw, however many edits it missed.
 - It gets no update for anything that it already holds. So a stretch that has only moved gets just
-  its new start, and its hits if those changed, and an unchanged one gets nothing.
+  its new start, and its hits if those changed, even if it has a `face`. An unchanged one gets nothing.
 - These are about the list of updates. Noticing that they're due, writing them as lines and sending
   them are only tested.
 

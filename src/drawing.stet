@@ -170,6 +170,21 @@ pub proof fn an_edit_gives_one_drawing(
 ) {
   require a.is_edit_of(before, editor, source), b.is_edit_of(before, editor, source)
   claim a == b
+
+  prove every i in 0..a.stretches.size { a.stretches[i].program == b.stretches[i].program }
+  prove every i in 0..a.stretches.size { a.stretches[i].start == b.stretches[i].start } by {
+    same_programs_same_start(a, b, i)
+  }
+
+  prove every i in 0..a.stretches.size { a.stretches[i] == b.stretches[i] }
+}
+
+proof fn same_programs_same_start(a: Drawing, b: Drawing, place: Int) {
+  require 0 <= place < a.stretches.size == b.stretches.size
+  require every i in 0..place { a.stretches[i].program == b.stretches[i].program }
+  claim a.stretches[place].start == b.stretches[place].start
+
+  if place > 0 { same_programs_same_start(a, b, place - 1) }
 }
 
 pub spec fn Drawing.has_stretch(self, owner: Str) -> Bool {

@@ -104,3 +104,39 @@ spec fn strokes_of(actions: [Action]) -> [Stroke] {
 spec fn is_path_of(path: Path, actions: [Action]) -> Bool {
   path.strokes == strokes_of(actions) and path.turn == facing(actions)
 }
+
+// ## On the page
+
+// Where a turtle is, which way it points, and where each of its strokes began.
+spec data Walk { spot: Spot, heading: Int, trail: List<Spot> }
+
+// A turtle that's put on the page and obeys each action in turn. It knows nothing of paths.
+spec fn walk(start: Pose, actions: [Action]) -> Walk {
+  last = actions.last()
+    else return Walk { spot: start.point.spot(), heading: start.heading, trail: [] }
+
+  was = walk(start, actions[..actions.size - 1])
+  match last {
+    :forward(length) => {
+      x = was.spot.x + length * pen.sine(was.heading)
+      y = was.spot.y + length * pen.sine(was.heading + 90)
+      Walk { ..was, spot: Spot { x, y }, trail: was.trail + [was.spot] }
+    }
+    :turn(degrees) => Walk { ..was, heading: (was.heading + degrees).floor_mod(360) }
+    :face(degrees) => Walk { ..was, heading: degrees.floor_mod(360) }
+    :lap => was
+  }
+}
+
+// **Facing.** Wherever a program starts, its line and its end are that turtle's. So after `face N`,
+// the pen points at heading N on the page, and is where it was.
+pub proof fn a_line_is_the_turtles_walk(working: Program, start: Pose, end: Pose) {
+  require working.path.leads(start, end)
+
+  spec walked = walk(start, meaning(working.source) else [])
+  claim working.path.spots_from(start) == walked.trail + [walked.spot]
+  claim end.point.spot() == walked.spot and end.heading == walked.heading
+
+  actions = meaning(working.source) else []
+  path_follows_walk(working.path, start, actions)
+}

@@ -68,7 +68,7 @@ pub spec data Spot { x: Int, y: Int }
 
 pub spec fn Point.spot(self) -> Spot { Spot { x: @x, y: @y } }
 
-spec fn sine(degrees: Int) -> Int { sines[degrees.floor_mod(360)] }
+pub spec fn sine(degrees: Int) -> Int { sines[degrees.floor_mod(360)] }
 
 // Where the pen is after one turn and one stroke, by the rule that README.md gives mirrors.
 pub spec fn Pose.spot_ahead(self, turn: Int, length: Int) -> Spot {

@@ -2,7 +2,7 @@
 part meaning, proofs/program
 
 import scan
-import ./pen { Direction, Length, Path, Stroke }
+import ./pen { Direction, Length, Path, Pose, Spot, Stroke }
 
 pub const max_source_size = 4_000
 
