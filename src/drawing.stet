@@ -171,12 +171,9 @@ pub proof fn an_edit_gives_one_drawing(
   require a.is_edit_of(before, editor, source), b.is_edit_of(before, editor, source)
   claim a == b
 
-  prove every i in 0..a.stretches.size { a.stretches[i].program == b.stretches[i].program }
   prove every i in 0..a.stretches.size { a.stretches[i].start == b.stretches[i].start } by {
     same_programs_same_start(a, b, i)
   }
-
-  prove every i in 0..a.stretches.size { a.stretches[i] == b.stretches[i] }
 }
 
 proof fn same_programs_same_start(a: Drawing, b: Drawing, place: Int) {
