@@ -131,63 +131,62 @@ the stretch has run a `face`, so `forward 20 face 90 forward 50 turn 10` has a T
 strokes `0:20 @90:50`.
 
 ## What's proved
+The proofs are about the answers that the server works out. These steps around them are only tested:
+- Reading a request's line, and passing it to the right code with the current drawing.
+- Turning an answer into a reply, an update or a picture, and sending it.
+- The table of sines, which decides where each heading leads, such as that 90 is to the right.
+
 **Signing in**
-- A token of under 16 bytes signs nobody in, and a child gets the name that the library finds for
-  their token. Reading TOKENS is only tested.
+- A token of under 16 bytes signs nobody in, and a child only gets the name that goes with their token.
+  Reading those names and tokens from TOKENS is only tested.
 
 **Programs**
-- A program is refused as broken or overlong exactly when it breaks the rules above, and any other
-  makes just the strokes and the turn that its commands say. [src/meaning.stet](src/meaning.stet)
-  has those rules in full. Finding the program in a request's line, and an error's column and
-  wording, are only tested.
+- A program is refused as broken or overlong exactly when it breaks the rules under "Pen commands".
+  [src/meaning.stet](src/meaning.stet) has them in full. An error's column is only tested.
 - Wherever a program starts, its line and its end are those of a turtle that obeys its commands one
   by one. So after `face N`, the pen points at heading N on the page, and is where it was.
 - A refused program changes nothing. A working one is taken, unless the drawing has no room for it,
-  or it's a stale trial. Being refused as `busy` or `unsaved` is only tested.
+  or it's a stale trial. It can also be refused as `busy` or `unsaved`, which is only tested.
 
 **The drawing**
-- Each stretch begins exactly where the previous one ends, facing the same way, and its points are
-  those that a mirror works out by the rule above. The table of sines is only tested.
-- An edit replaces the editor's program in the server's drawing, and changes nobody else's program
-  or place in the order. That watchers, `show` and `picture` read that drawing is only tested.
-- Of the stretches already there, an edit puts its editor's name on just those whose start it moves.
-- A stretch's hits are exactly the stars and ponds that some point of its line is on, where it now
-  lies. The score counts each once, and the club wins exactly when every star is hit and no pond is.
+- Each stretch begins exactly where the previous one ends, facing the same way. Its points are those
+  that a mirror works out from its start and its strokes.
+- An edit replaces the editor's program, and changes nobody else's program or place in the order.
+- You're named as the mover of just those stretches whose start your edit moves or turns.
+- A stretch's hits are exactly the stars and ponds that its line touches, where it now lies. The score
+  counts each once, and the club wins exactly when every star is hit and no pond is.
 
 **Trials**
-- The score, end, moves and marks that are worked out for a trial are exactly those of the edit that
-  `draw` would make, and the drawing that's made for a preview is the one that it would give.
-- When `keep` says `ok`, it drew the trial's program, and that edit had exactly the score, end, moves
-  and marks that the reply to `try` was written from, whatever edits came between. A trial is only
-  stale if one of those would differ.
-- Answering `try`, `preview` or `aim` can only read the store, which holds all that's saved and the
-  drawing that everyone sees.
-- From a given start, no turn and stroke in range end nearer the star than `aim`'s, or win a tie.
-  Choosing that start and the star, and the ponds and `misses`, are only tested.
-- That these requests start from the current drawing, the words of their replies, and that a trial
-  belongs to one connection are only tested.
-
-**Every change to the saved data, including any that's added later**
-- A program is only written by a change that's made in its owner's name, and a move is only put down
-  to the child who made it. That a child's changes are made in their own name is only tested.
-- No stretch is removed or reordered, and the drawing that's shown has exactly the saved programs,
-  order and movers. This is proved for data that the server wrote itself, beginning with none.
+- The score, end, moves and marks that are worked out for a trial are exactly those that `draw` would
+  give. The drawing that's worked out for a preview is the one that `draw` would make.
+- When `keep` says `ok`, it drew your trial's program, with exactly the score, end, moves and marks
+  that `try` told you, whatever edits came between. A trial is only stale if one of those would differ.
+  Only those four are promised, so the picture may differ from your preview.
+- That your trial is your last working `try`, on this connection alone, is only tested.
+- `try`, `preview` and `aim` change neither what's saved nor the drawing that everyone sees.
+- No turn and stroke in range end nearer the star than `aim`'s, and ties go as described above.
+  Where `aim` starts from, which star it takes, and its ponds and `misses` are only tested.
 
 **Saving**
-- An edit's reply is `ok` exactly when the store has confirmed it, and that edit is of the program as
-  it was found in the request. Sending the reply is only tested.
-- From the rows that it saved, a restart traces the same drawing, or on another page the same
-  stretches. That the store brings those rows back is only tested.
+- An edit gets `ok` exactly when the store has confirmed that it's saved.
+- From what was saved, a restart traces the same drawing, or on another page the same stretches.
+  That the store brings back what was saved is only tested.
+
+**Every change to the saved data, even by code that's added later**
+- Each change is made in someone's name. It can only write that child's program, and only put a move
+  down to them. That your edits are made in your name is only tested.
+- No stretch is removed or reordered, and the server's drawing has exactly the saved programs, order
+  and movers. This assumes that only the server has ever written its data.
 
 **Mirrors**
-- A mirror that applies the updates is the same as a complete redraw, however many edits it missed.
-- It gets no update for anything that it already holds. So a stretch that has only moved gets just
-  its new start, and its hits if those changed, even if it has a `face`. An unchanged one gets nothing.
-- These are about the list of updates. Noticing that they're due, writing them as lines and sending
-  them are only tested.
+- A mirror that applies the `stretch`, `move` and `hits` updates has the same stretches as a complete
+  redraw, however many edits it missed.
+- Those updates tell it nothing that it already has. So a stretch that has only moved gets just a
+  `move`, even if it has a `face`, and its hits if those changed. An unchanged one gets nothing.
+- A mirror's stars, ponds and score are only tested, and so is noticing that updates are due.
 
-The proofs assume that the store's tables work as their authors say, and are about calls that don't
-panic.
+The proofs assume that the store's tables work as their authors say, and don't cover a request that
+panics, as one would if a number overflowed.
 
 ## What's checked as it runs
 - The store refuses a change that writes another child's program, removes or reorders a stretch, or
