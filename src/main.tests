@@ -711,6 +711,55 @@ test "a trial is stale if only the score would differ, until the drawing changes
   })
 }
 
+test "keep doesn't destroy a first program that was drawn on another connection" {
+  with_server(() => {
+    start(["--listen", "127.0.0.1:8090"])
+    for device in ["desk", "laptop"] { sign_in(device, "ann") }
+    arrive(["bo"])
+    circle = "repeat 36 [forward 10 turn 10]"
+    send_all("desk", ["try forward 3"])
+    expect send("laptop", "draw {circle}") == "ok"
+    send_all("bo", ["watch"])
+
+    expect send("desk", "keep") == stale and receive("bo") == ""
+    expect send("desk", "show") == "ok {circle}"
+    expect send("desk", "preview").starts_with("ok <svg ")
+    expect send("desk", "aim 1") == "ok turn 0 forward 147"
+
+    send_all("desk", ["try forward 3"])
+    expect send("desk", "keep\nshow") == "ok\nok forward 3"
+  })
+}
+
+test "a trial is stale while my program isn't the one that I had, even if it draws the same" {
+  newer = each("forward 20", "FORWARD 10", "forward  10")
+  with_server(() => {
+    start(["--listen", "127.0.0.1:8090"])
+    for device in ["desk", "laptop"] { sign_in(device, "ann") }
+    send_all("desk", ["draw forward 10", "try forward 3"])
+    send_all("laptop", ["draw {newer}"])
+    expect send("desk", "keep\nshow") == "{stale}\nok {newer}"
+    send_all("laptop", ["draw forward 10"])
+    expect send("desk", "keep\nshow") == "ok\nok forward 3"
+  })
+}
+
+test "when a child keeps on several connections at once, just one goes in" {
+  with_server(() => {
+    devices = ["desk", "laptop", "phone"]
+    for i, device in devices {
+      sign_in(device, "ann")
+      send_all(device, ["try forward {i}"])
+    }
+
+    replies = simulate(only: [], () => tasks.map(devices, device => send(device, "keep")))
+    expect replies.sorted() == [stale, stale, "ok"]
+    for i, reply in replies {
+      expect (send("desk", "show") == "ok forward {i}") == (reply == "ok")
+    }
+  })
+}
+
 test "a trial whose place has gone is full, and not stale" {
   with_server(() => {
     leave_one_place()
