@@ -57,6 +57,15 @@ pub fn Drawing.place_of(self, owner: Str) -> Size? {
   @stretches.find_where(stretch => stretch.owner == owner)
 }
 
+// Returns a child's working program, as they wrote it.
+pub fn Drawing.source_of(self, owner: Str) -> Text? {
+  claim (result is not none) == @has_stretch(owner)
+  claim every stretch in @stretches { stretch.owner != owner or result == stretch.program.source }
+
+  place = try @place_of(owner)
+  @stretches[place].program.source
+}
+
 // Returns where a child's stretch begins, or where a new one would if they have none.
 pub fn Drawing.start_for(self, owner: Str) -> Pose {
   if @place_of(owner) is some(place) { @stretches[place].start } else { start_after(@stretches) }

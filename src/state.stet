@@ -7,7 +7,7 @@ import ./club { Name }
 import ./drawing { Drawing }
 import ./page { Page }
 import ./program
-import ./trying { Outcome, Stale }
+import ./trying { Promise, Stale }
 
 data SavedProgram { place: Int, source: Text }
 
@@ -157,7 +157,7 @@ pub fn State.picture(self) -> Frozen<Drawing> {
 // Replaces the program of the child that the change is made for, unless the new one is broken or
 // overlong, or wouldn't do what they were promised. That's tested here, inside the change, so that
 // no other edit can come between the test and the save.
-pub fn State.draw(edit self, tx: saved_state.Tx, source: Str, promised: Outcome? = none) {
+pub fn State.draw(edit self, tx: saved_state.Tx, source: Str, promised: Promise? = none) {
   // **Own commands.** No other child's saved program changes.
   claim every other: Name {
     other == tx.user_id or @programs.row(other) == (old @programs).row(other)
@@ -179,12 +179,12 @@ pub fn State.draw(edit self, tx: saved_state.Tx, source: Str, promised: Outcome?
   // **As tried.** An edit that goes in does exactly what was promised, and one is only stale if it
   // wouldn't.
   claim if succeeds and promised is some(told) and (old self).shown() is some(was) {
-    @shown() is some(now) and told.describes(was, now, tx.user_id)
+    @shown() is some(now) and told.is_true_of(was, now, tx.user_id)
   }
 
   claim if fails Stale(_) {
     promised is some(told) and (old self).shown() is some(was) and any edited: Drawing {
-      edited.is_edit_of(was, tx.user_id, source) and not told.describes(was, edited, tx.user_id)
+      edited.is_edit_of(was, tx.user_id, source) and not told.is_true_of(was, edited, tx.user_id)
     }
   }
 
@@ -199,12 +199,12 @@ pub fn State.draw(edit self, tx: saved_state.Tx, source: Str, promised: Outcome?
   before = @picture()
   var after = copy before.value
   place = after.draw(editor, program.compile(source))
-  if promised is some(outcome) and trying.outcome_of(before, after, place) != outcome {
+  if promised is some(promise) and trying.outcome_of(before, after, place) != promise.outcome {
     proof trying.an_edit_has_one_outcome(
       before,
       after,
       editor,
-      outcome,
+      promise.outcome,
       trying.outcome_of(before, after, place),
     )
     fail Stale {}

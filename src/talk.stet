@@ -12,7 +12,7 @@ import ./drawing { Drawing }
 import ./program { Fault }
 import ./state { database }
 import ./svg
-import ./trying { Outcome, Trial }
+import ./trying { Promise, Trial }
 import ./watching { Watcher }
 import ./wire
 
@@ -141,7 +141,7 @@ const full_reply: Text = "error full the drawing already has {drawing.max_stretc
 const no_trial_reply: Text = "error missing you have no trial, so try some commands first"
 
 // Returns the reply, which is only `ok` once the program is on disk. That ends any trial.
-fn draw(child: Child, edit trial: Trial?, source: Str, promised: Outcome? = none) -> Text {
+fn draw(child: Child, edit trial: Trial?, source: Str, promised: Promise? = none) -> Text {
   // **Not lost.** A child is told `ok` exactly when the store has confirmed their edit.
   claim (result == "ok") == (saved_state.Database.change returned _)
 
@@ -175,8 +175,8 @@ fn report_failed_save(failure: error.Error) -> Text {
 
 fn show(name: Str) -> Text {
   picture = database.state().picture()
-  place = picture.place_of(name) else return "error missing nobody of that name has a stretch"
-  "ok {picture.stretches[place].program.source}"
+  source = picture.source_of(name) else return "error missing nobody of that name has a stretch"
+  "ok {source}"
 }
 
 fn render_picture(edit connection: listener.Connection, picture: Frozen<Drawing>) -> Text {
@@ -190,7 +190,7 @@ fn try_out(name: Name, edit trial: Trial?, source: Str) -> Text {
   // **In private.** Like `preview` and `aim`, this only reads the store.
   claim never uses saved_state.Store except [saved_state.Database.state]
 
-  // A new trial is of the program that was sent, and holds just what the reply says.
+  // A new trial is of the program that was sent, and the reply says just what its outcome is.
   claim before Trial.new(_, editor, commands) { editor == name and commands.source == source }
   claim if succeeds and result.starts_with("ok") {
     trial is some(held) and result == tried_reply(held)
@@ -209,7 +209,7 @@ fn try_out(name: Name, edit trial: Trial?, source: Str) -> Text {
   tried_reply(tried)
 }
 
-fn tried_reply(tried: Trial) -> Text { "ok {wire.outcome_words(tried.outcome)}" }
+fn tried_reply(tried: Trial) -> Text { "ok {wire.outcome_words(tried.promise.outcome)}" }
 
 fn preview(edit connection: listener.Connection, name: Name, trial: Trial?) -> Text {
   claim never uses saved_state.Store except [saved_state.Database.state]
@@ -235,16 +235,16 @@ fn aim(name: Name, trial: Trial?, number: Str) -> Text {
 }
 
 fn keep(child: Child, edit trial: Trial?) -> Text {
-  // **As tried.** The edit is of the trial's program, and is held to the trial's outcome.
+  // **As tried.** The edit is of the trial's program, and is held to the trial's promise.
   claim before state.State.draw(_, _, drawn, held_to) {
-    old trial is some(held) and drawn == held.program.source and held_to == held.outcome
+    old trial is some(held) and drawn == held.program.source and held_to == held.promise
   }
 
   claim (result == "ok") == (saved_state.Database.change returned _)
   claim if result == "ok" { state.State.draw returned _ }
 
   tried = trial else return no_trial_reply
-  draw(child, edit trial, tried.program.source, promised: tried.outcome)
+  draw(child, edit trial, tried.program.source, promised: tried.promise)
 }
 
 // The listener calls this whenever a connection ends, unless handle_connection returned normally.

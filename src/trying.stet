@@ -67,23 +67,38 @@ spec fn moves_another(before: Drawing, after: Drawing, editor: Str, place: Int) 
     and before.stretches[place].start != after.stretches[place].start
 }
 
+// What a child relies on when they keep a trial.
+pub data Promise {
+  outcome: Outcome,
+  replaces: Text?,  // their working program, if they had one
+}
+
+pub spec fn Promise.is_true_of(self, before: Drawing, after: Drawing, editor: Str) -> Bool {
+  @outcome.describes(before, after, editor) and before.source_of(editor) == @replaces
+}
+
 // A program, and what it would have done when it was tried.
-pub type Trial { pub readonly program: Program, pub readonly outcome: Outcome }
+pub type Trial { pub readonly program: Program, pub readonly promise: Promise }
 
 pub fn Trial.new(picture: Drawing, editor: Name, take working: Program) -> Trial fails Full {
   claim succeeds == picture.has_room_for(editor)
 
-  // **A true trial.** Its outcome is that of the edit that `draw` would make.
+  // **A true trial.** Its promise is true of the edit that `draw` would make.
   claim if succeeds {
     result.program == old working and any edited: Drawing {
       edited.is_edit_of(picture, editor, result.program.source)
-        and result.outcome.describes(picture, edited, editor)
+        and result.promise.is_true_of(picture, edited, editor)
     }
   }
 
   var after = copy picture
   place = after.draw(editor, working)
-  Trial { program: working, outcome: outcome_of(picture, after, place) }
+  promise = Promise {
+    outcome: outcome_of(picture, after, place),
+    replaces: picture.source_of(editor),
+  }
+
+  Trial { program: working, promise }
 }
 
 // Returns the drawing that this trial would make of `picture`.

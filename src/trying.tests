@@ -4,7 +4,7 @@ import ./wire
 fn tried(edits: [(Name, Str)], editor: Name, source: Str) -> Text {
   var picture = Drawing(page.meadow)
   for (owner, commands) in edits { _ = picture.draw(owner, program.compile(commands)) }
-  wire.outcome_words(Trial(picture, editor, program.compile(source)).outcome)
+  wire.outcome_words(Trial(picture, editor, program.compile(source)).promise.outcome)
 }
 
 // Bo and Cy both touch the first star.
