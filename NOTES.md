@@ -25,8 +25,8 @@ SPEC.md is a short brief, so these were decided here.
 7. Once I'm told that my program is in, it isn't lost.
 8. My token is never sent to anyone, logged or saved.
 9. Another child can't keep me out by leaving connections open.
-10. When `keep` says `ok`, my edit did exactly what my `try` said, even if others were editing at
-    that moment.
+10. When `keep` says `ok`, my edit did exactly what my `try` said, in place of the program that I had
+    when I tried it, even if others were editing at that moment.
 11. Trying, previewing and aiming change nothing that anyone else can see, and nothing that's saved.
 12. After `face N`, my pen points at heading N on the page, and is where it was.
 
@@ -34,7 +34,9 @@ SPEC.md is a short brief, so these were decided here.
 - A `draw` or a `try` with no commands is refused. To leave a stretch empty, draw `turn 0`.
 - Nobody may clear another's stretch, the leader included.
 - A stale trial can still be previewed and aimed from, and neither makes it fresh. It can be kept if
-  the drawing changes again so that its reply is true once more.
+  the drawing changes again so that no reason for its being stale holds.
+- A trial's child has the same program only if `show` gives the same text, so another case or spacing
+  makes the trial stale, and drawing the same text again doesn't.
 - A trial with `face` can give the same reply from another start. It's then not stale, even if its line
   isn't the one that was previewed.
 - Once the last place has gone, a child with a trial but no stretch gets `error full` from `preview`.

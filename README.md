@@ -85,7 +85,7 @@ A request is a line of UTF-8, and gets one line that begins with `ok` or with `e
 | `try COMMANDS` | `ok score …; end X Y HEADING; moves N`, and any marks gained or lost. It says what `draw` would do now, and refuses what `draw` would. |
 | `preview` | `ok SVG`, which is the picture as it would be if your trial were drawn now. |
 | `aim M` | `ok turn T forward D`, which are the commands to add to reach star M. |
-| `keep` | `ok`, once your trial has been drawn and saved. If trying it now would give another reply than you got, it's `error stale`, or `error full` if the last place has gone. |
+| `keep` | `ok`, once your trial has been drawn and saved. It's `error full` if the last place has gone, or else `error stale` if your trial is stale. |
 | `show`, `show NAME` | `ok COMMANDS`, which is your working program or someone else's. |
 | `watch` | `ok`, then a complete redraw, and from then on updates between the replies. |
 | `picture` | `ok SVG` |
@@ -97,7 +97,10 @@ after `unsure` the program may have been saved.
 
 Your *trial* is the last `try` that got `ok` on this connection. It's never saved, and it ends when
 the connection closes, or its `draw` or `keep` gets `ok`. With no trial, `preview` and `keep` get
-`error missing`.
+`error missing`. A trial is *stale* while any of these holds:
+- Trying it now would give another reply than you got.
+- Your working program, as `show` gives it, isn't the one that you had when you tried, or you had none
+  then and have one now.
 
 In the reply to `try`, the score and your stretch's end are written as in updates, and `moves` counts
 the other stretches whose start would change in position or heading. Then, in order of number, comes
@@ -160,8 +163,9 @@ The proofs are about the answers that the server works out. These steps around t
 - The score, end, moves and marks that are worked out for a trial are exactly those that `draw` would
   give. The drawing that's worked out for a preview is the one that `draw` would make.
 - When `keep` says `ok`, it drew your trial's program, with exactly the score, end, moves and marks
-  that `try` told you, whatever edits came between. A trial is only stale if one of those would differ.
-  Only those four are promised, so the picture may differ from your preview.
+  that `try` told you, in place of the program that you had then, whatever edits came between. A trial
+  is only stale if one of those would differ. Only those are promised, so the picture may differ from
+  your preview.
 - That your trial is your last working `try`, on this connection alone, is only tested.
 - `try`, `preview` and `aim` change neither what's saved nor the drawing that everyone sees.
 - No turn and stroke in range end nearer the star than `aim`'s, and ties go as described above.

@@ -668,7 +668,7 @@ test "a trial belongs to its connection, and ends when that draws or closes" {
     expect send("laptop", "keep") == no_trial
     send_all("laptop", ["try forward 2", "draw forward 3"])
     expect send("laptop", "keep") == no_trial
-    expect send("desk", "keep\nshow") == "ok\nok forward 1"
+    expect send("desk", "keep\naim 1") == "{stale}\nok turn 0 forward 149"
 
     send_all("desk", ["try forward 4"])
     close("desk")

@@ -199,16 +199,7 @@ pub fn State.draw(edit self, tx: saved_state.Tx, source: Str, promised: Promise?
   before = @picture()
   var after = copy before.value
   place = after.draw(editor, program.compile(source))
-  if promised is some(promise) and trying.outcome_of(before, after, place) != promise.outcome {
-    proof trying.an_edit_has_one_outcome(
-      before,
-      after,
-      editor,
-      promise.outcome,
-      trying.outcome_of(before, after, place),
-    )
-    fail Stale {}
-  }
+  if promised is some(promise) and not promise.is_met(before, after, place) { fail Stale {} }
 
   @programs.put(editor, SavedProgram { place, source })
   for i, was in before.stretches {

@@ -77,6 +77,17 @@ pub spec fn Promise.is_true_of(self, before: Drawing, after: Drawing, editor: St
   @outcome.describes(before, after, editor) and before.source_of(editor) == @replaces
 }
 
+// Returns whether an edit of the stretch at `place` has done what was promised.
+pub fn Promise.is_met(self, before: Drawing, after: Drawing, place: Size) -> Bool {
+  proved require is_edited_at(before, after, place)
+  claim result == @is_true_of(before, after, after.stretches[place].owner)
+
+  edited = after.stretches[place]
+  outcome = outcome_of(before, after, place)
+  proof an_edit_has_one_outcome(before, after, edited.owner, @outcome, outcome)
+  outcome == @outcome and before.source_of(edited.owner) == @replaces
+}
+
 // A program, and what it would have done when it was tried.
 pub type Trial { pub readonly program: Program, pub readonly promise: Promise }
 
@@ -119,13 +130,18 @@ pub fn Trial.end_in(self, picture: Drawing, editor: Name) -> Pose {
 // A trial would no longer do what its child was told.
 pub data Stale {}
 
-// Returns what an edit of the stretch at `place` has done.
-pub fn outcome_of(before: Drawing, after: Drawing, place: Size) -> Outcome {
-  proved require place < after.stretches.size and before.stretches.size <= after.stretches.size
-  proved require every i, was in before.stretches {
-    was.owner != after.stretches[place].owner or after.stretches[i].start == was.start
-  }
+// An edit removes no stretch, and doesn't move the editor's own.
+pub spec fn is_edited_at(before: Drawing, after: Drawing, place: Size) -> Bool {
+  place < after.stretches.size
+    and before.stretches.size <= after.stretches.size
+    and every i, was in before.stretches {
+      was.owner != after.stretches[place].owner or after.stretches[i].start == was.start
+    }
+}
 
+// Returns what an edit of the stretch at `place` has done.
+fn outcome_of(before: Drawing, after: Drawing, place: Size) -> Outcome {
+  proved require is_edited_at(before, after, place)
   claim result.describes(before, after, after.stretches[place].owner)
 
   var moves = 0
