@@ -1004,6 +1004,38 @@ test "a new heading goes no further than a stretch that begins with face" {
   })
 }
 
+test "keep doesn't save a line that was never tried, even if the reply would be the same" {
+  with_server(() => {
+    start(["--listen", "127.0.0.1:8090"])
+    arrive(["ann", "bo"])
+    send_all("ann", ["draw turn 0"])
+    expect send("bo", "try repeat 4 [forward 60 turn 90] face 90 forward 50")
+      == "ok score 0 5 0 playing; end 50 0 90; moves 0"
+
+    send_all("ann", ["draw turn 180"])
+    expect send("bo", "keep") == stale and send("bo", "show").starts_with("error missing ")
+    expect send("bo", "preview").contains("points='0.00,0.00 0.00,60.00 -60.00,60.00 ")
+    expect send("bo", "aim 1") == "ok turn -108 forward 158"
+
+    send_all("ann", ["draw turn 360"])
+    expect send("bo", "keep") == "ok"
+    expect send("bo", "picture")
+      .contains("points='0.00,0.00 0.00,-60.00 60.00,-60.00 60.00,0.00 0.00,0.00 50.00,0.00'")
+  })
+}
+
+test "a trial isn't stale if only its starting heading differs" {
+  source = each("face 90 forward 50", "forward 0 turn 7 face 90 forward 50")
+  with_server(() => {
+    start(["--listen", "127.0.0.1:8090"])
+    arrive(["ann", "bo"])
+    send_all("ann", ["draw turn 0"])
+    expect send("bo", "try {source}") == "ok score 0 5 0 playing; end 50 0 90; moves 0"
+    send_all("ann", ["draw turn 180"])
+    expect send("bo", "keep") == "ok"
+  })
+}
+
 test "a trial with face isn't stale from another start, unless its reply would differ" {
   with_server(() => {
     arrive(["ann", "bo"])
