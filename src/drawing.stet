@@ -1,7 +1,7 @@
 // The one long drawing: each child's stretch, joined to the one before it.
 import ./club { Name }
 import ./page { Page }
-import ./pen { Pose }
+import ./pen { Pose, Spot }
 import ./program { Program }
 
 pub const max_stretches = 64
@@ -17,6 +17,9 @@ pub type Stretch {
   pub readonly hits: List<Size>,  // positions in the page's marks
 }
   claim @program.path.leads(@start, @end)
+
+// The points of its line, in order.
+pub spec fn Stretch.spots(self) -> [Spot] { @program.path.spots_from(@start) }
 
 pub type Drawing { pub readonly page: Page, pub readonly stretches: List<Stretch> = [] }
   // **Joined up.** Each stretch begins exactly where the one before it ends.

@@ -71,10 +71,41 @@ spec fn moves_another(before: Drawing, after: Drawing, editor: Str, place: Int) 
 pub data Promise {
   outcome: Outcome,
   replaces: Text?,  // their working program, if they had one
+  start: Pose,      // where their line was traced from, which takes less room than its points
 }
 
 pub spec fn Promise.is_true_of(self, before: Drawing, after: Drawing, editor: Str) -> Bool {
-  @outcome.describes(before, after, editor) and before.source_of(editor) == @replaces
+  has_line = any stretch in after.stretches {
+    stretch.owner == editor and stretch.spots() == stretch.program.path.spots_from(@start)
+  }
+
+  @outcome.describes(before, after, editor) and before.source_of(editor) == @replaces and has_line
+}
+
+// **The very line, in place of the very program.** If a promise was true of an edit when it was
+// tried, it's true of the same edit later just when nothing that the child saw is different.
+pub proof fn kept_is_as_tried(
+  promise: Promise,
+  editor: Str,
+  source: Str,
+  then: Drawing,
+  tried: Drawing,
+  now: Drawing,
+  kept: Drawing,
+) {
+  require tried.is_edit_of(then, editor, source), kept.is_edit_of(now, editor, source)
+  require promise.is_true_of(then, tried, editor)
+
+  spec has_same_line = every a in tried.stretches {
+    every b in kept.stretches {
+      a.owner != editor or b.owner != editor or a.spots() == b.spots()
+    }
+  }
+
+  claim promise.is_true_of(now, kept, editor)
+    == (has_same_line
+      and now.source_of(editor) == then.source_of(editor)
+      and promise.outcome.describes(now, kept, editor))
 }
 
 // Returns whether an edit of the stretch at `place` has done what was promised.
@@ -107,6 +138,7 @@ pub fn Trial.new(picture: Drawing, editor: Name, take working: Program) -> Trial
   promise = Promise {
     outcome: outcome_of(picture, after, place),
     replaces: picture.source_of(editor),
+    start: after.stretches[place].start,
   }
 
   Trial { program: working, promise }
