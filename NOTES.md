@@ -25,8 +25,8 @@ SPEC.md is a short brief, so these were decided here.
 7. Once I'm told that my program is in, it isn't lost.
 8. My token is never sent to anyone, logged or saved.
 9. Another child can't keep me out by leaving connections open.
-10. When `keep` says `ok`, my edit did exactly what my `try` said, in place of the program that I had
-    when I tried it, even if others were editing at that moment.
+10. When `keep` says `ok`, my edit did exactly what my `try` said. It saved the very line that I tried,
+    in place of the program that I had when I tried it, even if others were editing at that moment.
 11. Trying, previewing and aiming change nothing that anyone else can see, and nothing that's saved.
 12. After `face N`, my pen points at heading N on the page, and is where it was.
 
@@ -35,10 +35,10 @@ SPEC.md is a short brief, so these were decided here.
 - Nobody may clear another's stretch, the leader included.
 - A stale trial can still be previewed and aimed from, and neither makes it fresh. It can be kept if
   the drawing changes again so that no reason for its being stale holds.
-- A trial's child has the same program only if `show` gives the same text, so another case or spacing
-  makes the trial stale, and drawing the same text again doesn't.
-- A trial with `face` can give the same reply from another start. It's then not stale, even if its line
-  isn't the one that was previewed.
+- My program is the one that I had only if `show` gives the same text. So redrawing it in another case
+  or spacing makes my trial stale, and redrawing the same text doesn't.
+- A trial's line is the same only if it has exactly the same points in the same order. So one that
+  would cover the same ground the other way round is stale.
 - Once the last place has gone, a child with a trial but no stretch gets `error full` from `preview`.
   `aim` still answers, with or without a trial, as if there were a place at the end.
 - A `draw` or a `keep` on one of a child's connections doesn't end the trial on another.

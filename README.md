@@ -101,6 +101,7 @@ the connection closes, or its `draw` or `keep` gets `ok`. With no trial, `previe
 - Trying it now would give another reply than you got.
 - Your working program, as `show` gives it, isn't the one that you had when you tried, or you had none
   then and have one now.
+- Any point of your line would differ from when you tried it. Your starting heading alone may differ.
 
 In the reply to `try`, the score and your stretch's end are written as in updates, and `moves` counts
 the other stretches whose start would change in position or heading. Then, in order of number, comes
@@ -162,10 +163,10 @@ The proofs are about the answers that the server works out. These steps around t
 **Trials**
 - The score, end, moves and marks that are worked out for a trial are exactly those that `draw` would
   give. The drawing that's worked out for a preview is the one that `draw` would make.
-- When `keep` says `ok`, it drew your trial's program, with exactly the score, end, moves and marks
-  that `try` told you, in place of the program that you had then, whatever edits came between. A trial
-  is only stale if one of those would differ. Only those are promised, so the picture may differ from
-  your preview.
+- When `keep` says `ok`, it drew your trial's program, whatever edits came between: with exactly the
+  score, end, moves and marks that `try` told you, along the very line that you tried, and in place of
+  the program that you had then. A trial is only stale if one of those would differ. Nothing else is
+  promised, so other children's stretches may differ from your preview.
 - That your trial is your last working `try`, on this connection alone, is only tested.
 - `try`, `preview` and `aim` change neither what's saved nor the drawing that everyone sees.
 - No turn and stroke in range end nearer the star than `aim`'s, and ties go as described above.

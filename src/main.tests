@@ -1036,7 +1036,7 @@ test "a trial isn't stale if only its starting heading differs" {
   })
 }
 
-test "a trial with face isn't stale from another start, unless its reply would differ" {
+test "a trial with face isn't stale from another start, unless its reply or its line would differ" {
   with_server(() => {
     arrive(["ann", "bo"])
     send_all("bo", ["try face 90 forward 50"])

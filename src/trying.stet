@@ -116,7 +116,10 @@ pub fn Promise.is_met(self, before: Drawing, after: Drawing, place: Size) -> Boo
   edited = after.stretches[place]
   outcome = outcome_of(before, after, place)
   proof an_edit_has_one_outcome(before, after, edited.owner, @outcome, outcome)
-  outcome == @outcome and before.source_of(edited.owner) == @replaces
+  path = edited.program.path
+  outcome == @outcome
+    and before.source_of(edited.owner) == @replaces
+    and path.line_from(edited.start).points == path.line_from(@start).points
 }
 
 // A program, and what it would have done when it was tried.

@@ -121,6 +121,12 @@ def end_of(sources, name):
     return run_one_turtle({**so_far, None: ""})[None][0]
 
 
+def line_of(name, source):
+    """Returns the points of a child's line, if they drew this now."""
+    start, path, _ = run_one_turtle({**sources, name: source})[name]
+    return [end_in_mirror(start, path[:count])[:2] for count in range(1, len(path) + 1)]
+
+
 def try_reply(name, source):
     edited = {**sources, name: source}
     after = run_one_turtle(edited)
@@ -155,9 +161,9 @@ def aim_reply(name, source, star):
     return f"ok turn {turn} forward {length}{ponds}" + ("" if star in hits else "; misses")
 
 
-def ask(name, request):
+def ask(client, request):
     """Waits for the allowance, which trials do use up."""
-    while (reply := clients[name].ask(request)).startswith("error busy"):
+    while (reply := client.ask(request)).startswith("error busy"):
         time.sleep(0.1)
     return reply
 
@@ -180,38 +186,45 @@ def check_everyone(editor, source):
         assert projector.ask(f"show {name}") == f"ok {sources[name]}", source
 
 
-def experiment(rounds):
-    """Has the children try, aim, preview, keep and draw, and counts the replies to keep."""
+def promise(name, source):
+    """Returns all that has to be the same at a keep as it was at the try."""
+    return dict(reply=try_reply(name, source), program=sources.get(name), line=line_of(name, source))
+
+
+def experiment(rounds, connections, make_source):
+    """Has the children try, aim, preview, keep and draw. Counts the replies to keep, and each part
+    of a promise that made one stale by itself."""
     trials, kept = {}, Counter()
     for _ in range(rounds):
-        name, drawn = rng.choice(names), None
+        (name, client), drawn = rng.choice(connections), None
         verb = rng.choice(["try", "try", "try", "try", "aim", "keep", "keep", "draw"])
-        source, promised = trials.get(name, (sources.get(name, ""), None))
+        source, promised = trials.get(client, (sources.get(name, ""), None))
         if verb == "aim":
             star = rng.choice([1, 3, 5, 7])
-            assert ask(name, f"aim {star}") == aim_reply(name, source, star), (sources, source)
+            assert ask(client, f"aim {star}") == aim_reply(name, source, star), (sources, source)
         elif verb == "keep":
-            due = "ok" if promised == try_reply(name, source) else "error stale"
-            due = due if promised else "error missing"
-            kept[due] += 1
-            preview = ask(name, "preview")
+            now = promised and promise(name, source)
+            differs = [part for part in promised or () if promised[part] != now[part]]
+            due = "error stale" if differs else "ok" if promised else "error missing"
+            kept.update([due] + (differs if len(differs) == 1 else []))
+            preview = ask(client, "preview")
             assert preview.startswith("ok <svg" if promised else due)
-            assert ask(name, "keep").startswith(due), (sources, source)
+            assert ask(client, "keep").startswith(due), (sources, source)
             if due == "ok":
                 drawn = source
-                assert ask(name, "picture") == preview
+                assert ask(client, "picture") == preview
         else:
-            source = programs.random_source(rng)
-            reply = ask(name, f"{verb} {source}")
+            source = make_source(rng)
+            reply = ask(client, f"{verb} {source}")
             assert reply.startswith(programs.verdict(source)), (source, reply)
             if verb == "try" and reply.startswith("ok"):
                 assert reply == try_reply(name, source), (sources, source, reply)
-                trials[name] = source, reply
+                trials[client] = source, promise(name, source)
             elif reply == "ok":
                 drawn = source
 
         if drawn:
-            trials.pop(name, None)
+            trials.pop(client, None)
         check_everyone(name, drawn)
     return kept
 
@@ -243,5 +256,12 @@ sources, traced, moved_by = {}, {}, {}
 with club.server(names + ["projector"], marks):
     clients = {name: club.watcher(name) for name in names}
     projector = club.watcher("projector")
-    kept = experiment(600)
-    assert len(kept) == 3 and min(kept.values()) >= 10, kept
+    kept = experiment(600, list(clients.items()), programs.random_source)
+    assert all(kept[due] >= 10 for due in ("ok", "error stale", "error missing")), kept
+    assert kept["reply"] >= 5, kept
+
+    # With two connections each, and shapes that end where they began, there's often just one reason
+    # for a trial to be stale.
+    connections = [(name, club.Client(name)) for name in names * 2]
+    kept = experiment(900, connections, programs.closed_shape)
+    assert all(kept[why] >= 5 for why in ("ok", "program", "line")), kept

@@ -123,3 +123,8 @@ def random_source(rng):
     if kind == "long":  # It has about as many bytes as it may, or as a line may.
         source = source.ljust(rng.choice([3999, 4000, 4001, 4091, 4092, 9000]) - 7) + " turn 1"
     return source
+
+
+def closed_shape(rng):
+    shape = rng.choice(["", "forward 0 ", "forward 1 forward -1 ", "repeat 4 [forward 1 turn 90] "])
+    return f"{shape}face {rng.choice([0, 180])}"
