@@ -3,7 +3,7 @@ import json
 import tasks
 import server/scenarios {
   checkpoint, close, count_files_containing, power_loss, send_sigterm, set_disk_fault, start, wait,
-  write_bytes,
+  write_bytes, write_file,
 }
 import ./client { Mirror }
 
@@ -296,6 +296,27 @@ test "the server won't start with a mistake in its page" {
       expect since.exit_codes() == [2]
     },
   )
+}
+
+test "a pond after a comment is in the game, if the page's lines end in a carriage return" {
+  with_server(() => {
+    send_sigterm()
+    write_file("small.page", "star 0 150 15 # first\rpond 0 50 10\r")
+    start([])
+    arrive(["ann"])
+    expect send("ann", "try forward 150")
+      == "ok score 1 1 1 playing; end 0 150 0; moves 0; +star 1 ann; +pond 2 ann"
+  })
+}
+
+test "a mistake in a page is put down to the right line, if its line endings are mixed" {
+  with_server(() => {
+    send_sigterm()
+    write_file("small.page", "star 0 150 15\r\npond 0 50 10\rlake\n")
+    since = checkpoint()
+    start([])
+    expect since.exit_codes() == [2] and since.was_logged("line 3 ")
+  })
 }
 
 test "with no page of its own, the club draws on the meadow" {
