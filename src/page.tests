@@ -25,6 +25,42 @@ test "a page with a mistake is refused" {
   }
 }
 
+table Ending | text: Str {
+  cr         | "\r"
+  lf         | "\n"
+  cr_lf      | "\r\n"
+}
+
+// A line of a page, as its author sees it.
+type Written { mark: Mark?, comment: Text?, ending: Ending }
+type Lines = List<Written> where it.size < 64
+
+fn Written.text(self) -> Text {
+  // A line with no mark has a space, so that a CR before it can't join its LF.
+  content = @mark.map(mark => "{mark.kind.name} {mark.x} {mark.y} {mark.radius}") else " "
+  comment = @comment.map(words => "#" + words.replace("\r", "").replace("\n", "")) else ""
+  content + comment + @ending.text
+}
+
+test "a page has just the marks that it lists, and a mistake has its line's number" (
+  lines: Lines,
+  has_byte_order_mark: Bool,
+) {
+  text =
+    (if has_byte_order_mark { "\u{feff}" } else { "" }) + lines.map(line => line.text()).join("")
+  last = Mark { kind: :star, x: 1, y: 2, radius: 3 }
+  expect parse(text + "star 1 2 3").marks == lines.filter_map(line => line.mark) + [last]
+  expect parse(text + "lake") fails InvalidPage { problem }
+    and problem.starts_with("line {lines.size + 1} ")
+}
+
+test "an empty line counts once, whatever ends it and the line before" {
+  (first, second) = (each(Ending.all), each(Ending.all))
+  number = if first is :cr and second is :lf { 2 } else { 3 }
+  expect parse("star 1 2 3{first.text}{second.text}lake") fails InvalidPage { problem }
+    and problem.starts_with("line {number} ")
+}
+
 // `nudge` moves the point to the right by that many millionths of a step.
 fn at(x: Int, y: Int, nudge: Int = 0) -> Point {
   Point { x: x * 1_000_000 + nudge, y: y * 1_000_000 }
