@@ -29,6 +29,7 @@ SPEC.md is a short brief, so these were decided here.
     in place of the program that I had when I tried it, even if others were editing at that moment.
 11. Trying, previewing and aiming change nothing that anyone else can see, and nothing that's saved.
 12. After `face N`, my pen points at heading N on the page, and is where it was.
+13. Every star and pond that my page lists, outside a comment, is in the game, or the server won't start.
 
 ## Other rules
 - A `draw` or a `try` with no commands is refused. To leave a stretch empty, draw `turn 0`.
@@ -63,6 +64,7 @@ SPEC.md is a short brief, so these were decided here.
 - Watching needs a token too. A projector can have its own, and gets no stretch unless it draws.
 - A stretch belongs to a name, so it outlasts a change of token, and stays if its child is dropped
   from TOKENS. To begin a new drawing, use a new DATA folder.
+- Only a carriage return or a line feed ends a page's comment. A form feed or U+2028 is part of it.
 - Restarting with another page keeps the drawing, and finds its hits again.
 - The server won't start if its page has a mistake or no star, if a name isn't one printable word
   of up to 40 bytes, if a token isn't one word of 16 to 1,000 bytes, or if two children have the

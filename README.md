@@ -14,7 +14,8 @@ them up.
 
 Programs are saved in `data/`, or in the folder that `DATA` names. Nothing is encrypted, so only
 listen on a network that you trust. For stars and ponds of your own, add `--page FILE`, with a file
-like [src/meadow.page](src/meadow.page).
+like [src/meadow.page](src/meadow.page). A carriage return, a line feed, or the two in that order each
+end one line of it.
 
 A child can play with `nc 127.0.0.1 9000`. Here Bo types the lines marked `>`, while Ann draws
 `forward 100` and then `forward 100 turn 60`:

@@ -25,10 +25,11 @@ pub const meadow: Page = parse(meadow_text) catch _ { panic("meadow.page is a va
 
 pub data InvalidPage { problem: Text }
 
-// Each line is `star X Y RADIUS` or `pond X Y RADIUS`, and a comment begins with #.
+// Each line is `star X Y RADIUS` or `pond X Y RADIUS`, and a comment begins with #. A line ends at
+// CR, LF or CR LF.
 pub fn parse(text: Str) -> Page fails InvalidPage {
   var marks = List<Mark>()
-  for i, line in text.lines() {
+  for i, line in text.replace("\r\n", "\n").replace("\r", "\n").lines() {
     (content, _) = line.cut('#')
     if content.is_blank() { continue }
     mark = parse_mark(content) else fail InvalidPage {
