@@ -5,7 +5,7 @@ import server/scenarios {
   checkpoint, close, count_files_containing, power_loss, send_sigterm, set_disk_fault, start, wait,
   write_bytes, write_file,
 }
-import ./client { Mirror }
+import ./client { Label, Mirror, labels_in }
 
 with scenarios
 
@@ -1123,5 +1123,47 @@ test "three children point their pens on the meadow" {
     start([])
     sign_in("later", "ann")
     expect send("later", "show bo") == "ok face 0" and send("later", "picture") == picture
+  })
+}
+
+// ## Labels
+
+test "after a square, the next child's label is below the last one" {
+  with_server(() => {
+    start(["--listen", "127.0.0.1:8090"])
+    arrive(["ann", "bo", "cy"])
+    square = "repeat 4 [forward 100 turn 90]"
+    send_all("ann", ["draw {square}"])
+    send_all("bo", ["draw forward 50"])
+    send_all("ann", ["draw {square} turn 45"])
+    send_all("cy", ["draw forward 5"])
+
+    picture = send("cy", "picture")
+    expect labels_in(picture) == [
+      Label { words: "ann", x: 7_00, y: -7_00 },
+      Label { words: "bo (moved by ann)", x: 7_00, y: 7_00 },
+      Label { words: "cy", x: 42_36, y: -42_36 },
+    ]
+    expect picture.count("<circle cx='0.00' cy='0.00' r='4'") == 2
+  })
+}
+
+test "a preview's labels only move if they have to, and are the picture's" {
+  with_server(() => {
+    start(["--listen", "127.0.0.1:8090", tokens + ",di:di-0123456789abcdef"])
+    arrive(["ann", "bo", "cy", "di"])
+    send_all("ann", ["draw repeat 3 [forward 100 turn 120]"])
+    send_all("bo", ["draw turn 90 forward 23"])
+    send_all("cy", ["draw forward 30"])
+    send_all("di", ["try forward 5"])
+
+    previewed = send("di", "preview")
+    expect labels_in(previewed) == [
+      Label { words: "ann", x: 7_00, y: -7_00 },
+      Label { words: "bo", x: 7_00, y: 7_00 },
+      Label { words: "cy", x: 30_00, y: 7_00 },
+      Label { words: "di", x: 60_00, y: -7_00 },
+    ]
+    expect send("di", "keep\npicture") == "ok\n{previewed}"
   })
 }
