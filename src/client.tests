@@ -47,7 +47,7 @@ pub fn labels_in(picture: Str) -> List<Label> {
   })
 }
 
-fn hundredths(tag: Str, attribute: Str) -> Int {
+pub fn hundredths(tag: Str, attribute: Str) -> Int {
   rest = tag.cut_text(" {attribute}='").1 else panic("a label has no {attribute}")
   number = rest.cut('\'').0.to_float() else panic("{attribute} isn't a number")
   (number * 100.0).round().to_int() else panic("{attribute} isn't finite")

@@ -1,3 +1,4 @@
+import ./client { Label, hundredths, labels_in }
 import ./club
 import ./program
 
@@ -65,5 +66,44 @@ test "whatever is in a name, the picture only has characters that XML allows" {
     c = Char.of(u32(code)) else continue
     name = club.Name.of("{c}") else continue
     expect picture_with(name).chars.all(shown => shown is ' '..='\u{fffd}')
+  }
+}
+
+// By README.md's measure.
+fn overlap(a: Label, b: Label) -> Bool {
+  (a_end, b_end) = (a.x + 8_00 * a.words.char_count(), b.x + 8_00 * b.words.char_count())
+  max(a.x, b.x) < min(a_end, b_end) and (a.y - b.y).abs() < 14_00
+}
+
+// These have more bytes than characters, or grow when they're escaped.
+const children: List<club.Name> = ["a", "bo", "zoë", "<&>", "日本", "di", "ed", "bartholomew"]
+
+// These stay close together, so that their labels are often in each other's way.
+type Hop { child: Int where 0 <= it < 8, heading: pen.Heading, length: Int where 0 <= it <= 30 }
+
+test "each label is at the first place, going down, that's clear of the earlier ones" (
+  hops: [Hop],
+) {
+  var picture = Drawing(page.Page { marks: [] })
+  for hop in hops {
+    source = "face {hop.heading} forward {hop.length}"
+    _ = picture.draw(children[hop.child], program.compile(source))
+  }
+
+  text = render(picture).text()
+  (labels, dots) = (labels_in(text), text.split_text("<circle").list()[1..])
+  expect labels.size == picture.stretches.size == dots.size
+  for i, shown in labels {
+    stretch = picture.stretches[i]
+    (x, y) = (hundredths(dots[i], "cx"), hundredths(dots[i], "cy"))
+    expect (x * 10_000 - stretch.start.point.x).abs() <= 5_000
+    expect (y * 10_000 + stretch.start.point.y).abs() <= 5_000
+
+    expect shown.words.starts_with(stretch.owner) and shown.x == x + 7_00 and shown.y >= y - 7_00
+    var tried = copy shown
+    for baseline in y - 7_00..=shown.y {
+      tried.y = baseline
+      expect labels[..i].any(earlier => overlap(earlier, tried)) == (baseline < shown.y)
+    }
   }
 }
