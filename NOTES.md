@@ -30,6 +30,7 @@ SPEC.md is a short brief, so these were decided here.
 11. Trying, previewing and aiming change nothing that anyone else can see, and nothing that's saved.
 12. After `face N`, my pen points at heading N on the page, and is where it was.
 13. Every star and pond that my page lists, outside a comment, is in the game, or the server won't start.
+14. No two children's labels overlap, by README.md's measure.
 
 ## Other rules
 - A `draw` or a `try` with no commands is refused. To leave a stretch empty, draw `turn 0`.
@@ -54,6 +55,8 @@ SPEC.md is a short brief, so these were decided here.
   only that heading changes, the stretch counts as moved, though its line stays where it was.
 - A mark counts once in the score, however many stretches touch it. A later edit can undo a win.
 - Marks may overlap. The picture puts a pond over a star, and otherwise the smaller on top.
+- Labels are measured as the picture writes their places, to a hundredth of a step. A character is a
+  Unicode code point, so `ë` and `&` count as one each. A label may still cover a dot or the caption.
 - A slow watcher skips to the latest drawing, so it sees only the last editor to move each stretch.
 - Each child can make 10 requests a second, after a burst of 100, counting `draw`, `try`, `preview`,
   `aim`, `keep`, `watch` and `picture` together, even those that are refused for another reason.

@@ -42,6 +42,11 @@ To save the picture:
 
     printf 'hello bo-0123456789abcdef\npicture\nbye\n' | nc 127.0.0.1 9000 | grep -o '<svg.*' > club.svg
 
+Each stretch has a dot where it starts, and a label beside it. A label counts as a box that's 14 steps
+high, and 8 wide for each character. One that would overlap an earlier stretch's moves straight down,
+just far enough to clear them all. That width is an estimate, so wide letters can still run together,
+and a tall stack can run off the page.
+
 ## Try it first
 A child can try, look and aim in private, and then keep the result. Here Ann has drawn `forward 100`,
 and Bo has drawn `forward 50` after her. Her first idea would swing him off a star and into a pond:
@@ -190,6 +195,10 @@ The proofs are about the answers that the server works out. These steps around t
 - Those updates tell it nothing that it already has. So a stretch that has only moved gets just a
   `move`, even if it has a `face`, and its hits if those changed. An unchanged one gets nothing.
 - A mirror's stars, ponds and score are only tested, and so is noticing that updates are due.
+
+**Labels**
+- No two labels' boxes overlap, and each only moves straight down, just far enough to clear the earlier
+  ones. Finding a label's usual place, counting its characters and writing it out are only tested.
 
 The proofs assume that the store's tables work as their authors say, and don't cover a request that
 panics, as one would if a number overflowed.

@@ -3,6 +3,7 @@ import markup
 import ./drawing { Drawing, Stretch }
 import ./page { Mark, half_height, half_width }
 import ./pen { Point }
+import ./stacking { LabelBox }
 
 // Generously more than it takes to build one point of a line.
 const memory_per_point = 128
@@ -25,10 +26,11 @@ pub fn render(picture: Drawing) -> Html {
     }
   }
 
+  boxes = stacking.stacked(picture.stretches.map(stretch => box_beside_dot(stretch)))
   for place, stretch in picture.stretches {
     color = "hsl({(place * 137 + 330) % 360},70%,38%)"  // Neighbors get very different hues.
     lines.push(line(stretch, color))
-    labels.push(label(stretch, color))
+    labels.push(label(stretch, boxes[place], color))
   }
 
   corner = "{-half_width} {-half_height}"
@@ -69,12 +71,36 @@ fn line(stretch: Stretch, color: Str) -> Html {
   "<polyline points='{points.join(" ")}' fill='none' stroke='{color}' stroke-width='2' stroke-linejoin='round'/>"
 }
 
-fn label(stretch: Stretch, color: Str) -> Html {
+fn label(stretch: Stretch, box: LabelBox, color: Str) -> Html {
   (x, y) = coordinates(stretch.start.point)
-  mover = if stretch.moved_by == stretch.owner { "" } else { " (moved by {stretch.moved_by})" }
-  words = for_xml("{stretch.owner}{mover}")
+  (dx, dy) = (offset(x, box.left), offset(y, box.baseline))
   dot: Html = "<circle cx='{x}' cy='{y}' r='4' fill='{color}'/>"
-  "{dot}<text x='{x}' y='{y}' dx='7' dy='-7' font-size='12' fill='{color}'>{words}</text>"
+  "{dot}<text x='{x}' y='{y}' dx='{dx}' dy='{dy}' font-size='12' fill='{color}'>{label_words(stretch)}</text>"
+}
+
+fn label_words(stretch: Stretch) -> Text {
+  mover = if stretch.moved_by == stretch.owner { "" } else { " (moved by {stretch.moved_by})" }
+  for_xml("{stretch.owner}{mover}")
+}
+
+// This is measured from the dot as it's written, so that rounding can't make two labels overlap.
+fn box_beside_dot(stretch: Stretch) -> LabelBox {
+  (x, y) = coordinates(stretch.start.point)
+  LabelBox {
+    left: hundredths(x) + 7_00,
+    baseline: hundredths(y) - 7_00,
+    characters: label_words(stretch).char_count(),
+  }
+}
+
+type Steps = Decimal(2)
+
+fn hundredths(coordinate: Str) -> Int {
+  (Steps.read(coordinate) else panic("a coordinate has two places")).units
+}
+
+fn offset(from: Str, to: Int) -> Text {
+  Steps.units(to - hundredths(from)).text().without_trailing_zeros()
 }
 
 // A name may have these two characters, which XML has no way to write.

@@ -1,4 +1,4 @@
-import ./client { Label, hundredths, labels_in }
+import ./client { Label, labels_in }
 import ./club
 import ./program
 
@@ -95,7 +95,7 @@ test "each label is at the first place, going down, that's clear of the earlier 
   expect labels.size == picture.stretches.size == dots.size
   for i, shown in labels {
     stretch = picture.stretches[i]
-    (x, y) = (hundredths(dots[i], "cx"), hundredths(dots[i], "cy"))
+    (x, y) = (client.hundredths(dots[i], "cx"), client.hundredths(dots[i], "cy"))
     expect (x * 10_000 - stretch.start.point.x).abs() <= 5_000
     expect (y * 10_000 + stretch.start.point.y).abs() <= 5_000
 

@@ -50,7 +50,12 @@ with club.server(names, marks) as process:
 
     with ThreadPoolExecutor(8) as pool:
         pictures = timed("eight pictures", lambda: list(pool.map(lambda c: c.ask("picture"), watchers)))
-    assert len(ElementTree.fromstring(pictures[0][3:]).findall("{*}polyline")) == 64
+    svg = ElementTree.fromstring(pictures[0][3:])
+    assert len(svg.findall("{*}polyline")) == 64
+
+    # Every stretch starts in the same place, so this is the tallest stack of labels.
+    baselines = [float(text.get("y")) + float(text.get("dy")) for text in svg.findall("{*}text")[:-1]]
+    assert baselines == [14 * place - 7 for place in range(64)], baselines
 
     # The first child tries the longest swing from all of their connections at once.
     first = [clients[0], watchers[0]] + [club.Client(names[0]) for _ in range(6)]
