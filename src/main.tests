@@ -355,6 +355,24 @@ test "the server won't start if TOKENS has a space in place of a comma" {
   })
 }
 
+test "the server won't start if a pair has a second colon, and says why without a token" {
+  slip = each(";", "|")
+  with_server(() => {
+    send_sigterm()
+    since = checkpoint()
+    start(["TOKENS=ann:ann-0123456789abcdef{slip}bo:bo-0123456789abcdef"])
+    expect since.exit_codes() == [2] and since.was_logged("commas")
+    expect since.places_reached("0123456789").is_empty() and since.output() == ""
+  })
+}
+
+test "in the JSON form, a token can have a colon" {
+  with_server(() => {
+    start([`TOKENS={"ann:0123456789abcdef":"ann"}`])
+    expect send("ann", "hello ann:0123456789abcdef") == "ok ann"
+  })
+}
+
 test "the server won't start with a name that isn't one word" {
   with_server(() => {
     send_sigterm()
