@@ -366,6 +366,24 @@ test "the server won't start if a pair has a second colon, and says why without 
   })
 }
 
+test "whatever is typed between two pairs, every child can sign in or the leader is told why not" {
+  typed = List.filled_by(0x7f, i => "{Char(u8(i + 1))}") + ["", ", ", "; ", ",,", " and ", "，"]
+  slip = typed[each(0..typed.size)]
+  (first, second) = each((slip[..], ","), (",", slip[..]))
+  with_server(() => {
+    send_sigterm()
+    since = checkpoint()
+    start([tokens.replace(",bo", "{first}bo").replace(",cy", "{second}cy")])
+    if since.exit_codes().is_empty() {
+      arrive(["ann", "bo", "cy"])
+    } else {
+      expect slip != "," and since.exit_codes() == [2] and since.was_logged("commas")
+    }
+
+    expect since.places_reached("0123456789").is_empty()
+  })
+}
+
 test "in the JSON form, a token can have a colon" {
   with_server(() => {
     start([`TOKENS={"ann:0123456789abcdef":"ann"}`])
