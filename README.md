@@ -12,6 +12,9 @@ them up.
     stet build
     TOKENS=ann:ann-0123456789abcdef,bo:bo-0123456789abcdef tmp/main --listen 127.0.0.1:9000
 
+The `name:token` pairs are separated by commas, and the server won't start if one has a second colon.
+For a token with a colon, use the JSON form, as in `TOKENS='{"ann:0123456789abcdef":"ann"}'`.
+
 Programs are saved in `data/`, or in the folder that `DATA` names. Nothing is encrypted, so only
 listen on a network that you trust. For stars and ponds of your own, add `--page FILE`, with a file
 like [src/meadow.page](src/meadow.page). A carriage return, a line feed, or the two in that order each
@@ -211,7 +214,8 @@ panics, as one would if a number overflowed.
 ## What's only tested
 - The whole way from a request to a mirror. A script makes random edits and trials, spoils many of
   them, and compares the replies, the updates and the mirrors with a reader and a turtle of its own.
-- That in a club that's accepted, each child can sign in and has a stretch of their own.
+- That in a club that's accepted, each child can sign in and has a stretch of their own, and that a
+  slip between two pairs in TOKENS stops the server.
 - That no reply depends on what a token is, nor is one logged or saved.
 - That a crowd of waiting connections, a child's or a stranger's, keeps no other child out.
 - That a stretch outlasts a change of token and its child's being dropped, and that the last edit

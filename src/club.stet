@@ -29,11 +29,11 @@ pub type Club { tokens: config.Tokens }
 
 pub fn from_env() -> Club {
   tokens = config.tokens_from_env("TOKENS")
+  listed = listed_tokens()
   if not tokens.names().all(name => is_name(name)) {
     fail settings.invalid("TOKENS", "each name has to be one word of up to {max_name_size} bytes")
   }
 
-  listed = listed_tokens()
   if not listed.all(token => is_token(token)) {
     fail settings.invalid(
       "TOKENS",
@@ -57,7 +57,15 @@ fn listed_tokens() -> List<Text> {
     return names.keys()
   }
 
-  text.split(',').map(pair => pair.cut(':').1 else panic("TOKENS has name:token pairs"))
+  // Without its comma, the next child's pair would pass for part of a token.
+  text.split(',').map(pair => {
+    [_, token] = pair.split(':').list() else fail settings.invalid(
+      "TOKENS",
+      "a pair has a second colon. Pairs are separated by commas, and only the JSON form can hold a token with a colon",
+    )
+
+    Text(token)
+  })
 }
 
 // A child who has given their token. Only `sign_in` makes one. A change that's made by `author` is

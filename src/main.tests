@@ -418,7 +418,7 @@ fn starts_with_club(members: [(Text, Text)]) -> Bool {
 test "in any club that's accepted, each child has a stretch of their own" {
   // Each child after the first may have a new name, or share one with any earlier child.
   names: List<Text> = ["sam", each("sam", "Sam"), each("sam", "Sam", "sam2")]
-  members = List.filled_by(3, i => (names[i], "the-token-of:child-{i}"))
+  members = List.filled_by(3, i => (names[i], "the-token-of-child-{i}"))
   with_server(() => {
     if not starts_with_club(members) {
       expect Set.of(names).size < 3
