@@ -9,10 +9,6 @@ SPEC.md is a short brief, so these were decided here.
 - **What if an edit swings someone into a pond, or off the page?** It's accepted, and the hit is
   shown. Otherwise a later child's stretch could forbid an earlier child's edit.
 - **What's overlong?** A program of over 4,000 bytes, or one that takes over 5,000 commands to run.
-- **How is a stretch with `face` sent?** Its shape changes when it's swung, but rule 5 says that it
-  isn't sent again. So each heading after a `face` is written with `@`, as in `@90:50`, and a mirror
-  doesn't swing those. A mirror program that was written before `face` has to learn `@` to show a
-  drawing that uses it.
 
 ## What must always hold
 1. My stretch begins exactly where the one before it ends, facing the same way.
@@ -53,6 +49,7 @@ SPEC.md is a short brief, so these were decided here.
   only turns or faces hits nothing.
 - A stretch that begins with `face` still starts at the heading that the one before it ends with. If
   only that heading changes, the stretch counts as moved, though its line stays where it was.
+- A mirror program that was written before `face` has to learn `@` to show a drawing that uses it.
 - A mark counts once in the score, however many stretches touch it. A later edit can undo a win.
 - Marks may overlap. The picture puts a pond over a star, and otherwise the smaller on top.
 - Labels are measured as the picture writes their places, to a hundredth of a step. A character is a
