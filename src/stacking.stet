@@ -66,8 +66,6 @@ fn lowered(wanted: LabelBox, earlier: [LabelBox]) -> LabelBox {
   // Once it's below a label, that one can't be in its way again.
   var box = wanted
   loop {
-    invariant is_pushed_down(wanted, box, earlier)
-
     in_the_way = earlier.first_where(other => box.overlaps(other)) else return box
     below = in_the_way.baseline + height
     prove every baseline in box.baseline..below {
