@@ -11,13 +11,21 @@ with scenarios
 
 const tokens = "TOKENS=ann:ann-0123456789abcdef,bo:bo-0123456789abcdef,cy:cy-0123456789abcdef"
 
-fn with_server(scenario: fn()) {
+// Starts a server for Ann, Bo and Cy, with a page file that has these lines.
+fn with_page(lines: Str, scenario: fn()) {
   scenarios.run(
     main,
     settings: ["--listen", "127.0.0.1:8090", "--page", "small.page", tokens],
-    files: [("small.page", "star 0 150 15\npond 150 100 20\n")],
+    files: [("small.page", lines)],
     scenario,
   )
+}
+
+fn with_server(scenario: fn()) { with_page("star 0 150 15\npond 150 100 20\n", scenario) }
+
+// Starts a server for Ann, Bo and Cy with no --page, so that it uses the built-in one.
+fn with_meadow(scenario: fn()) {
+  scenarios.run(main, settings: ["--listen", "127.0.0.1:8090", tokens], scenario)
 }
 
 // Sends a line on the named connection, which stays open, and returns the lines that come back.
@@ -80,6 +88,30 @@ test "draw with no commands doesn't erase a child's work" {
     expect send("ann", each("draw", "draw  "))
       == "error request expected draw COMMANDS, try COMMANDS, preview, aim STAR, keep, show, watch, picture or bye"
     expect send("ann", "show") == "ok forward 10"
+  })
+}
+
+test "a program that's pasted on several lines replaces the old one with its first" {
+  with_meadow(() => {
+    arrive(["ann"])
+    expect send("ann", "draw forward 100") == "ok"
+    expect send("ann", "draw forward 50\nturn 90").lines() is ["ok", second]
+      and second.starts_with("error request ")
+    expect send("ann", "show") == "ok forward 50"
+  })
+}
+
+test "a request may have spare spaces, but its word and a name have to match exactly" {
+  with_meadow(() => {
+    arrive(["ann", "bo"])
+    expect send("ann", "  draw   Forward  7  ") == "ok"
+    for slip in ["DRAW forward 1", "draw\tforward 1"] {
+      expect send("ann", slip).starts_with("error request ")
+    }
+
+    // `send` would hide spaces at the end of the reply.
+    expect write_bytes("bo", "show ann\n", 1s).bytes() == "ok Forward  7\n"
+    expect send("bo", "show Ann").starts_with("error missing ")
   })
 }
 
@@ -306,6 +338,14 @@ test "a pond after a comment is in the game, if the page's lines end in a carria
     arrive(["ann"])
     expect send("ann", "try forward 150")
       == "ok score 1 1 1 playing; end 0 150 0; moves 0; +star 1 ann; +pond 2 ann"
+  })
+}
+
+test "a form feed or U+2028 doesn't end a page's comment" {
+  gap = each("\u{c}", "\u{2028}")
+  with_page("star 0 150 15 # first{gap}pond 0 50 10", () => {
+    arrive(["ann"])
+    expect send("ann", "try forward 150") == "ok score 1 1 0 won; end 0 150 0; moves 0; +star 1 ann"
   })
 }
 
@@ -1081,6 +1121,20 @@ test "keep doesn't save a line that was never tried, even if the reply would be 
   })
 }
 
+test "a trial is stale while its line would cover the same ground the other way round" {
+  with_meadow(() => {
+    arrive(["ann", "bo"])
+    send_all("ann", ["draw turn 0"])
+    expect send("bo", "try forward 10 forward -20 forward 10 face 0")
+      == "ok score 0 5 0 playing; end 0 0 0; moves 0"
+
+    send_all("ann", ["draw turn 180"])
+    expect send("bo", "keep") == stale
+    send_all("ann", ["draw turn 0"])
+    expect send("bo", "keep") == "ok"
+  })
+}
+
 test "a trial isn't stale if only its starting heading differs" {
   source = each("face 90 forward 50", "forward 0 turn 7 face 90 forward 50")
   with_server(() => {
@@ -1201,5 +1255,47 @@ test "a preview's labels only move if they have to, and are the picture's" {
       Label { words: "di", x: 60_00, y: -7_00 },
     ]
     expect send("di", "keep\npicture") == "ok\n{previewed}"
+  })
+}
+
+test "a dot that's a hair to the left of the middle is at -0.00, and its label is placed from 0" {
+  with_meadow(() => {
+    arrive(["ann", "bo"])
+    send_all("ann", ["draw turn 1 repeat 3 [forward 100 turn 120]"])
+    send_all("bo", ["draw forward 5"])
+
+    picture = send("bo", "picture")
+    expect picture.contains("<circle cx='-0.00' cy='0.00' r='4'")
+    expect labels_in(picture)
+      == [Label { words: "ann", x: 7_00, y: -7_00 }, Label { words: "bo", x: 7_00, y: 7_00 }]
+  })
+}
+
+// Bo starts at an x of exactly 173.205, or of exactly 85.505.
+test "a dot that's halfway between two hundredths may go either way, and its label follows it" {
+  (source, dot, x, y) = each(
+    ("turn 60 forward 200", "cx='173.21' cy='-100.00'", 180_21, -107_00),
+    ("turn 20 forward 250", "cx='85.50' cy='-234.92'", 92_50, -241_92),
+  )
+  with_meadow(() => {
+    arrive(["ann", "bo"])
+    send_all("ann", ["draw {source}"])
+    send_all("bo", ["draw forward 5"])
+
+    picture = send("bo", "picture")
+    expect picture.contains("<circle {dot} r='4'")
+    expect labels_in(picture)[1] == Label { words: "bo", x, y }
+  })
+}
+
+test "a preview's caption has the trial's score, and the picture's doesn't until it's kept" {
+  with_page("star 0 150 15", () => {
+    arrive(["ann"])
+    send_all("ann", ["try forward 150"])
+    won = ">Every star, and no ponds. You did it!</text>"
+    expect send("ann", "preview").contains(won)
+    expect send("ann", "picture").contains(">Stars: 0 of 1. Ponds: 0.</text>")
+    expect send("ann", "keep") == "ok"
+    expect send("ann", "picture").contains(won)
   })
 }
