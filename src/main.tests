@@ -28,6 +28,11 @@ fn with_meadow(scenario: fn()) {
   scenarios.run(main, settings: ["--listen", "127.0.0.1:8090", tokens], scenario)
 }
 
+// Restarts the server with these children in the club too.
+fn enroll(names: [Text]) {
+  start([tokens + names.map(name => ",{name}:{name}-0123456789abcdef").join("")])
+}
+
 // Sends a line on the named connection, which stays open, and returns the lines that come back.
 fn send(connection: Str, line: Str) -> Text {
   write_bytes(connection, "{line}\n", 10s).bytes().utf8_lossy().trim_end()
@@ -331,10 +336,7 @@ test "the server won't start with a mistake in its page" {
 }
 
 test "a pond after a comment is in the game, if the page's lines end in a carriage return" {
-  with_server(() => {
-    send_sigterm()
-    write_file("small.page", "star 0 150 15 # first\rpond 0 50 10\r")
-    start([])
+  with_page("star 0 150 15 # first\rpond 0 50 10\r", () => {
     arrive(["ann"])
     expect send("ann", "try forward 150")
       == "ok score 1 1 1 playing; end 0 150 0; moves 0; +star 1 ann; +pond 2 ann"
@@ -360,8 +362,7 @@ test "a mistake in a page is put down to the right line, if its line endings are
 }
 
 test "with no page of its own, the club draws on the meadow" {
-  with_server(() => {
-    start(["--listen", "127.0.0.1:8090"])
+  with_meadow(() => {
     arrive(["ann"])
     lines = send("ann", "watch").lines()
     expect lines[2] == "star 1 0 150 15" and lines[11..] == ["score 0 5 0 playing"]
@@ -706,7 +707,7 @@ test "a try says what a draw would do, and nobody else sees it" {
 // Restarts the server with 63 more children, who leave one place in the drawing.
 fn leave_one_place() {
   names = List.filled_by(63, i => "child{i}")
-  start([tokens + names.map(name => ",{name}:{name}-0123456789abcdef").join("")])
+  enroll(names)
   for name in names {
     expect send(name, "hello {name}-0123456789abcdef\ndraw forward 1\nbye") == "ok {name}\nok\nok"
   }
@@ -783,7 +784,7 @@ test "a trial is stale if any one part of its reply would differ, and not otherw
     ("nothing", "ann", "forward 5 forward -5"),
   )
   with_server(() => {
-    start([tokens + ",di:di-0123456789abcdef,ed:ed-0123456789abcdef"])
+    enroll(["di", "ed"])
     arrive(["ann", "bo", "cy", "di", "ed"])
     for child in ["ann", "bo"] { send_all(child, ["draw turn 0"]) }
     for child in ["cy", "ed"] { send_all(child, ["draw forward 50"]) }
@@ -809,8 +810,7 @@ test "a trial is stale if only the score would differ, until the drawing changes
 }
 
 test "keep doesn't destroy a first program that was drawn on another connection" {
-  with_server(() => {
-    start(["--listen", "127.0.0.1:8090"])
+  with_meadow(() => {
     for device in ["desk", "laptop"] { sign_in(device, "ann") }
     arrive(["bo"])
     circle = "repeat 36 [forward 10 turn 10]"
@@ -830,8 +830,7 @@ test "keep doesn't destroy a first program that was drawn on another connection"
 
 test "a trial is stale while my program isn't the one that I had, even if it draws the same" {
   newer = each("forward 20", "FORWARD 10", "forward  10")
-  with_server(() => {
-    start(["--listen", "127.0.0.1:8090"])
+  with_meadow(() => {
     for device in ["desk", "laptop"] { sign_in(device, "ann") }
     send_all("desk", ["draw forward 10", "try forward 3"])
     send_all("laptop", ["draw {newer}"])
@@ -997,8 +996,8 @@ test "trying, previewing and aiming work while watching, send no update, and nee
 }
 
 test "three children try, aim, preview and keep on the meadow" {
-  with_server(() => {
-    start(["--listen", "127.0.0.1:8090", tokens + ",projector:projector-0123456789abcdef"])
+  with_meadow(() => {
+    enroll(["projector"])
     arrive(["ann", "bo", "cy", "projector"])
     _ = send("projector", "watch")
 
@@ -1102,8 +1101,7 @@ test "a new heading goes no further than a stretch that begins with face" {
 }
 
 test "keep doesn't save a line that was never tried, even if the reply would be the same" {
-  with_server(() => {
-    start(["--listen", "127.0.0.1:8090"])
+  with_meadow(() => {
     arrive(["ann", "bo"])
     send_all("ann", ["draw turn 0"])
     expect send("bo", "try repeat 4 [forward 60 turn 90] face 90 forward 50")
@@ -1137,8 +1135,7 @@ test "a trial is stale while its line would cover the same ground the other way 
 
 test "a trial isn't stale if only its starting heading differs" {
   source = each("face 90 forward 50", "forward 0 turn 7 face 90 forward 50")
-  with_server(() => {
-    start(["--listen", "127.0.0.1:8090"])
+  with_meadow(() => {
     arrive(["ann", "bo"])
     send_all("ann", ["draw turn 0"])
     expect send("bo", "try {source}") == "ok score 0 5 0 playing; end 50 0 90; moves 0"
@@ -1159,8 +1156,8 @@ test "a trial with face isn't stale from another start, unless its reply or its 
 }
 
 test "three children point their pens on the meadow" {
-  with_server(() => {
-    start(["--listen", "127.0.0.1:8090", tokens + ",projector:projector-0123456789abcdef"])
+  with_meadow(() => {
+    enroll(["projector"])
     arrive(["ann", "bo", "cy", "projector"])
     _ = send("projector", "watch")
 
@@ -1219,8 +1216,7 @@ test "three children point their pens on the meadow" {
 // ## Labels
 
 test "after a square, the next child's label is below the last one" {
-  with_server(() => {
-    start(["--listen", "127.0.0.1:8090"])
+  with_meadow(() => {
     arrive(["ann", "bo", "cy"])
     square = "repeat 4 [forward 100 turn 90]"
     send_all("ann", ["draw {square}"])
@@ -1239,8 +1235,8 @@ test "after a square, the next child's label is below the last one" {
 }
 
 test "a preview's labels only move if they have to, and are the picture's" {
-  with_server(() => {
-    start(["--listen", "127.0.0.1:8090", tokens + ",di:di-0123456789abcdef"])
+  with_meadow(() => {
+    enroll(["di"])
     arrive(["ann", "bo", "cy", "di"])
     send_all("ann", ["draw repeat 3 [forward 100 turn 120]"])
     send_all("bo", ["draw turn 90 forward 23"])
