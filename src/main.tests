@@ -12,9 +12,10 @@ with scenarios
 const tokens = "TOKENS=ann:ann-0123456789abcdef,bo:bo-0123456789abcdef,cy:cy-0123456789abcdef"
 
 // Starts a server for Ann, Bo and Cy, with a page file that has these lines.
-fn with_page(lines: Str, scenario: fn()) {
+fn with_page(lines: Str, autostart: Bool = true, scenario: fn()) {
   scenarios.run(
     main,
+    autostart,
     settings: ["--listen", "127.0.0.1:8090", "--page", "small.page", tokens],
     files: [("small.page", lines)],
     scenario,
@@ -31,6 +32,21 @@ fn with_meadow(scenario: fn()) {
 // Restarts the server with these children in the club too.
 fn enroll(names: [Text]) {
   start([tokens + names.map(name => ",{name}:{name}-0123456789abcdef").join("")])
+}
+
+// Stops the server, and starts it with these settings changed. Returns the moment in between.
+fn restart(settings: [Text]) -> scenarios.Checkpoint {
+  send_sigterm()
+  since = checkpoint()
+  start(settings)
+  since
+}
+
+// The server has to exit as it does for a bad setting, and log the reason but not a token.
+fn check_wont_start(settings: [Text], reason: Str) {
+  since = restart(settings)
+  expect since.exit_codes() == [2] and since.was_logged(reason)
+  expect since.places_reached("0123456789").is_empty() and since.output() == ""
 }
 
 // Sends a line on the named connection, which stays open, and returns the lines that come back.
@@ -321,18 +337,7 @@ test "a shutdown doesn't wait for an idle child, or for a watcher" {
 }
 
 test "the server won't start with a mistake in its page" {
-  settings = ["--listen", "127.0.0.1:8090", "--page", "my.page", tokens]
-  scenarios.run(
-    main,
-    autostart: false,
-    settings: settings,
-    files: [("my.page", "star 1 2")],
-    () => {
-      since = checkpoint()
-      start([])
-      expect since.exit_codes() == [2]
-    },
-  )
+  with_page("star 1 2", autostart: false, () => check_wont_start([], "line 1 "))
 }
 
 test "a pond after a comment is in the game, if the page's lines end in a carriage return" {
@@ -353,11 +358,8 @@ test "a form feed or U+2028 doesn't end a page's comment" {
 
 test "a mistake in a page is put down to the right line, if its line endings are mixed" {
   with_server(() => {
-    send_sigterm()
     write_file("small.page", "star 0 150 15\r\npond 0 50 10\rlake\n")
-    since = checkpoint()
-    start([])
-    expect since.exit_codes() == [2] and since.was_logged("line 3 ")
+    check_wont_start([], "line 3 ")
   })
 }
 
@@ -371,39 +373,26 @@ test "with no page of its own, the club draws on the meadow" {
 
 test "the server won't start if two children have one token" {
   with_server(() => {
-    send_sigterm()
-    since = checkpoint()
-    start(["TOKENS=ann:0123456789abcdef,bo:0123456789abcdef"])
-    expect since.exit_codes() == [2]
+    check_wont_start(["TOKENS=ann:0123456789abcdef,bo:0123456789abcdef"], "repeated")
   })
 }
 
 test "the server won't start if two children have one name" {
   with_server(() => {
-    send_sigterm()
-    since = checkpoint()
-    start(["TOKENS=sam:the-token-of-sam-lee,sam:the-token-of-sam-roy"])
-    expect since.exit_codes() == [2]
+    check_wont_start(["TOKENS=sam:the-token-of-sam-lee,sam:the-token-of-sam-roy"], "the same name")
   })
 }
 
 test "the server won't start if TOKENS has a space in place of a comma" {
   with_server(() => {
-    send_sigterm()
-    since = checkpoint()
-    start(["TOKENS=ann:ann-0123456789abcdef bo:bo-0123456789abcdef"])
-    expect since.exit_codes() == [2]
+    check_wont_start(["TOKENS=ann:ann-0123456789abcdef bo:bo-0123456789abcdef"], "commas")
   })
 }
 
 test "the server won't start if a pair has a second colon, and says why without a token" {
   slip = each(";", "|")
   with_server(() => {
-    send_sigterm()
-    since = checkpoint()
-    start(["TOKENS=ann:ann-0123456789abcdef{slip}bo:bo-0123456789abcdef"])
-    expect since.exit_codes() == [2] and since.was_logged("commas")
-    expect since.places_reached("0123456789").is_empty() and since.output() == ""
+    check_wont_start(["TOKENS=ann:ann-0123456789abcdef{slip}bo:bo-0123456789abcdef"], "commas")
   })
 }
 
@@ -412,9 +401,7 @@ test "whatever is typed between two pairs, every child can sign in or the leader
   slip = typed[each(0..typed.size)]
   (first, second) = each((slip[..], ","), (",", slip[..]))
   with_server(() => {
-    send_sigterm()
-    since = checkpoint()
-    start([tokens.replace(",bo", "{first}bo").replace(",cy", "{second}cy")])
+    since = restart([tokens.replace(",bo", "{first}bo").replace(",cy", "{second}cy")])
     if since.exit_codes().is_empty() {
       arrive(["ann", "bo", "cy"])
     } else {
@@ -434,10 +421,7 @@ test "in the JSON form, a token can have a colon" {
 
 test "the server won't start with a name that isn't one word" {
   with_server(() => {
-    send_sigterm()
-    since = checkpoint()
-    start(["TOKENS=ann lee:0123456789abcdef"])
-    expect since.exit_codes() == [2]
+    check_wont_start(["TOKENS=ann lee:0123456789abcdef"], "each name has to be one word")
   })
 }
 
@@ -449,9 +433,7 @@ fn starts_with_club(members: [(Text, Text)]) -> Bool {
   pairs = members.map(((name, token)) => "{name}:{token}").join(",")
   entries = members.map(((name, token)) => "{json.quote(token)}: {json.quote(name)}").join(", ")
 
-  send_sigterm()
-  since = checkpoint()
-  start(["TOKENS=" + each(pairs, " \{{entries}}")])
+  since = restart(["TOKENS=" + each(pairs, " \{{entries}}")])
   expect since.exit_codes() is [] | [2]
   since.exit_codes().is_empty()
 }
