@@ -256,12 +256,14 @@ test "replies and updates aren't held back while a later edit is saved" {
   })
 }
 
+const busy = "error busy that's too many requests, so wait a second"
+
 test "a child who floods the server is slowed down, and the others aren't" {
   with_server(() => {
     arrive(["ann", "bo"])
     replies = send("ann", "draw turn 1\n".repeat(120) + "draw turn 2").lines()
     expect replies[..100].all(reply => reply == "ok")
-    expect replies[120] == "error busy that's too many requests, so wait a second"
+    expect replies[120] == busy
     expect send("bo", "draw turn 3") == "ok"
     expect send("bo", "show ann") == "ok turn 1"
     wait(1s)
@@ -269,20 +271,40 @@ test "a child who floods the server is slowed down, and the others aren't" {
   })
 }
 
-// A save takes time, in which an allowance grows back. So these two count with a broken program.
-test "draw, watch and picture come out of one allowance, and show is free" {
-  costly = ["draw ]", "watch", "picture"]
-  spent_on = costly[each(0..3)]
-  with_server(() => {
-    arrive(["ann", "bo"])
-    lines = send("ann", "{spent_on}\n".repeat(100) + costly.join("\n") + "\nshow").lines()
-    replies = lines.filter(line => line.starts_with("ok") or line.starts_with("error"))
+// Sends these requests in one go, and returns their replies without any updates.
+fn replies_to(connection: Str, requests: [Str]) -> List<Text> {
+  text = send(connection, requests.join("\n"))
+  text.lines().filter(line => line.cut(' ').0 is "ok" | "error").map(line => Text(line))
+}
 
-    busy = "error busy that's too many requests, so wait a second"
-    served = if spent_on == "draw ]" { "error broken" } else { "ok" }
+// A save takes time, in which an allowance grows back. So these two tests spend it on requests that
+// save nothing.
+test "every costly request comes out of one allowance, and one that's refused changes nothing" {
+  (spent_on, served) = each(
+    ("draw ]", "error broken"),
+    ("try ]", "error broken"),
+    ("preview", "ok"),
+    ("aim 2", "error missing"),
+    ("keep", "error stale"),
+    ("watch", "ok"),
+    ("picture", "ok"),
+  )
+  costly = ["draw ]", "draw turn 1", "try turn 1", "preview", "aim 1", "keep", "watch", "picture"]
+  with_server(() => {
+    arrive(["ann", "bo", "cy"])
+    for child in ["ann", "cy"] { send_all(child, ["try forward 1"]) }
+    send_all("bo", ["draw turn 1"])  // Now both trials are stale.
+    wait(1s)
+
+    replies = replies_to("ann", List.filled(100, spent_on) + costly + ["show"])
     expect replies[..100].all(reply => reply.starts_with(served))
-    expect replies[100..] == [busy, busy, busy, "error missing nobody of that name has a stretch"]
-    expect send("bo", spent_on).starts_with(served)
+    expect replies[100..108].all(reply => reply == busy)
+    expect replies[108..] == ["error missing nobody of that name has a stretch"]  // `show` is free.
+    expect send("cy", spent_on).starts_with(served)
+
+    send_all("bo", ["draw turn 0"])
+    wait(1s)
+    expect replies_to("ann", ["keep", "show"]) == ["ok", "ok forward 1"]
   })
 }
 
@@ -926,25 +948,6 @@ test "aim only takes a star's number, as watch writes it" {
 
     for request in ["aim", "aim  "] { expect send("ann", request).starts_with("error request") }
     expect send("ann", "aim  1 \r") == "ok turn 0 forward 150"
-  })
-}
-
-test "try, preview, aim and keep share the allowance of draw, and being busy spares a trial" {
-  spent_on = each("try ]", "preview", "aim 2", "keep")
-  with_server(() => {
-    arrive(["ann", "bo"])
-    send_all("ann", ["try forward 1"])
-    send_all("bo", ["draw turn 1"])  // Now a keep is stale, and so takes no time.
-    wait(1s)
-
-    last = "draw turn 1\ntry turn 1\npreview\naim 1\nkeep"
-    replies = send("ann", "{spent_on}\n".repeat(100) + last).lines()
-    busy = "error busy that's too many requests, so wait a second"
-    expect not replies[..100].has(busy) and replies[100..] == [busy, busy, busy, busy, busy]
-
-    send_all("bo", ["draw turn 0"])
-    wait(1s)
-    expect send("ann", "keep\nshow") == "ok\nok forward 1"
   })
 }
 
