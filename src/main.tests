@@ -67,6 +67,22 @@ fn arrive(children: [Str]) {
   for child in children { sign_in(child, child) }
 }
 
+// Signs Ann, Bo and Cy in on the meadow, with a connection called "projector" that watches.
+fn with_projector(scenario: fn()) {
+  with_meadow(() => {
+    enroll(["projector"])
+    arrive(["ann", "bo", "cy", "projector"])
+    send_all("projector", ["watch"])
+    scenario()
+  })
+}
+
+// Has each child draw their program, and reads the projector's updates so that none are left.
+fn draw_all(edits: [(Str, Str)]) {
+  for (child, source) in edits { expect send(child, "draw {source}") == "ok" }
+  _ = receive("projector")
+}
+
 // Returns the mirror of a client that has only just connected.
 fn complete_redraw() -> Mirror {
   sign_in("newcomer", "cy")
@@ -980,52 +996,102 @@ test "trying, previewing and aiming work while watching, send no update, and nee
   })
 }
 
-test "three children try, aim, preview and keep on the meadow" {
+// On the meadow, Bo's stretch ends on the first star.
+const to_first_star: List<(Str, Str)> = [("ann", "forward 100"), ("bo", "forward 50")]
+
+// From there, this reaches the fifth.
+const on_to_fifth_star = "turn -99 forward 304"
+
+// If Ann draws this instead, it swings Bo off his star and into a pond.
+const into_pond = "forward 100 turn 60 forward 50"
+
+fn ann_tries_swinging_bo() {
+  expect send("ann", "try {into_pond}")
+    == "ok score 0 5 1 playing; end 43.30125 125 60; moves 1; -star 1 bo; +pond 6 bo"
+}
+
+test "on an empty drawing, aim starts from the middle, and still only takes a star" {
   with_meadow(() => {
-    enroll(["projector"])
-    arrive(["ann", "bo", "cy", "projector"])
-    _ = send("projector", "watch")
-
+    arrive(["ann"])
     expect send("ann", "aim 1") == "ok turn 0 forward 150"
-    for request in ["aim 6", "aim 10", "keep", "preview"] {
-      expect send("ann", request).starts_with("error missing ")
-    }
+    for request in ["aim 6", "aim 10"] { expect send("ann", request).starts_with("error missing ") }
+  })
+}
 
+test "neither an aim nor a try with no commands makes a trial" {
+  with_meadow(() => {
+    arrive(["ann"])
+    send_all("ann", ["aim 1"])
     for request in ["try", "aim"] { expect send("ann", request).starts_with("error request ") }
+    for request in ["keep", "preview"] { expect send("ann", request) == no_trial }
+  })
+}
 
-    // Ann's trial is private.
-    expect send("ann", "draw forward 100") == "ok" and send("bo", "draw forward 50") == "ok"
-    _ = receive("projector")
+test "a trial isn't in the updates, the picture, show or its child's other connections" {
+  with_projector(() => {
+    draw_all(to_first_star)
     picture = send("ann", "picture")
-    swing = "forward 100 turn 60 forward 50"
-    expect send("ann", "try {swing}")
-      == "ok score 0 5 1 playing; end 43.30125 125 60; moves 1; -star 1 bo; +pond 6 bo"
+    ann_tries_swinging_bo()
+
     expect receive("projector") == "" and send("ann", "picture") == picture
     expect send("ann", "show") == "ok forward 100"
     sign_in("laptop", "ann")
     expect send("laptop", "keep") == no_trial
+  })
+}
 
-    // It outlasts a slip.
+test "after a broken try, aim still starts from the last working one" {
+  with_projector(() => {
+    draw_all(to_first_star)
+    ann_tries_swinging_bo()
     expect send("ann", "try forward").starts_with("error broken ")
     expect send("ann", "aim 2") == "ok turn 10 forward 220; pond 6"
     expect send("ann", "aim 5") == "ok turn -154 forward 344"
+  })
+}
 
-    // Cy joins, despite an edit that makes no difference to the trial.
+test "a newcomer aims from the drawing's end, and not from another child's trial" {
+  with_projector(() => {
+    draw_all(to_first_star)
+    ann_tries_swinging_bo()
     expect send("cy", "aim 1") == "ok turn 0 forward 0"
-    expect send("cy", "aim 5") == "ok turn -99 forward 304"
-    expect send("cy", "try turn -99 forward 304")
+    expect send("cy", "aim 5") == "ok {on_to_fifth_star}"
+  })
+}
+
+test "a newcomer's trial can be kept after an edit that makes no difference to it" {
+  with_projector(() => {
+    draw_all(to_first_star)
+    ann_tries_swinging_bo()
+    expect send("cy", "try {on_to_fifth_star}")
       == "ok score 2 5 0 playing; end -300.257152 102.444064 261; moves 0; +star 5 cy"
-    expect send("bo", "draw forward 25 forward 25") == "ok"
-    _ = receive("projector")
+
+    draw_all([("bo", "forward 25 forward 25")])
     expect send("cy", "keep") == "ok"
     expect receive("projector")
       == "stretch 3 0 150 0 cy cy 261 261:304\nhits 3 1 5\nscore 2 5 0 playing"
     expect send("cy", "keep") == no_trial
+  })
+}
 
-    // Ann's trial would now lose Cy's star too.
+test "a trial is stale once it would lose a newcomer's star too, until it's tried again" {
+  with_projector(() => {
+    draw_all(to_first_star)
+    ann_tries_swinging_bo()
+    send_all("cy", ["try {on_to_fifth_star}", "keep"])
+    _ = receive("projector")
+
     expect send("ann", "keep") == stale and receive("projector") == ""
-    expect send("ann", "try {swing}")
+    expect send("ann", "try {into_pond}")
       == "ok score 0 5 1 playing; end 43.30125 125 60; moves 2; -star 1 bo; -star 5 cy; +pond 6 bo"
+    expect send("ann", "keep") == "ok"
+  })
+}
+
+test "keep makes the picture that was previewed, and watchers are sent its swing" {
+  with_projector(() => {
+    draw_all(to_first_star + [("cy", on_to_fifth_star)])
+    send_all("ann", ["try {into_pond}"])
 
     previewed = send("ann", "preview")
     expect send("ann", "keep") == "ok" and send("ann", "picture") == previewed
@@ -1037,15 +1103,21 @@ test "three children try, aim, preview and keep on the meadow" {
       hits 3 6
       score 0 5 1 playing
       """
+  })
+}
 
-    // A trial isn't saved.
+test "a trial that's been aimed from still isn't saved, so a restart forgets it" {
+  with_projector(() => {
+    draw_all(to_first_star + [("cy", on_to_fifth_star)])
+    send_all("ann", ["try {into_pond}", "keep"])
     expect send("ann", "try forward -1000")
       == "ok score 0 5 0 playing; end 0 -1000 0; moves 2; -pond 6 bo"
     expect send("ann", "aim 1") == "ok turn 0 forward 1000; misses"
+
     send_sigterm()
     start([])
     sign_in("later", "ann")
-    expect send("later", "keep") == no_trial and send("later", "show") == "ok {swing}"
+    expect send("later", "keep") == no_trial and send("later", "show") == "ok {into_pond}"
   })
 }
 
