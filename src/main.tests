@@ -1212,30 +1212,44 @@ test "a trial with face isn't stale from another start, unless its reply or its 
   })
 }
 
-test "three children point their pens on the meadow" {
-  with_meadow(() => {
-    enroll(["projector"])
-    arrive(["ann", "bo", "cy", "projector"])
-    _ = send("projector", "watch")
-
+test "a face undoes an earlier turn, is sent with @, and is shown as it was written" {
+  with_projector(() => {
     expect send("ann", "draw turn 37 face 0 forward 150") == "ok"
     expect receive("projector")
       == "stretch 1 0 0 0 ann ann @0 @0:150\nhits 1 1\nscore 1 5 0 playing"
     expect send("ann", "show") == "ok turn 37 face 0 forward 150"
+  })
+}
 
-    // Bo starts at a slant.
-    expect send("ann", "draw forward 100 turn 60") == "ok"
-    _ = receive("projector")
+// Ann's second program replaces her face, so Bo starts at 0 100 with a heading of 60.
+const to_a_slant: List<(Str, Str)> = [
+  ("ann", "turn 37 face 0 forward 150"),
+  ("ann", "forward 100 turn 60"),
+]
+
+test "face points the pen on the page, however it's written, and in a repeat too" {
+  with_projector(() => {
+    draw_all(to_a_slant)
     for face in ["face 90", "FACE -270", "face 450"] {
       expect send("bo", "try {face} forward 50") == "ok score 0 5 0 playing; end 50 100 90; moves 0"
     }
 
     expect send("bo", "try forward 20 repeat 3 [face 0 forward 10 turn 90 forward 10]")
       == "ok score 0 5 0 playing; end 47.3205 140 90; moves 0"
+  })
+}
 
-    // He aims, previews and keeps.
+test "aim turns from the heading that a trial faces" {
+  with_projector(() => {
+    draw_all(to_a_slant)
     expect send("bo", "try face 270") == "ok score 0 5 0 playing; end 0 100 270; moves 0"
     expect send("bo", "aim 5") == "ok turn 0 forward 300"
+  })
+}
+
+test "a trial with a face is kept as it was previewed" {
+  with_projector(() => {
+    draw_all(to_a_slant)
     expect send("bo", "try face 270 forward 300")
       == "ok score 1 5 0 playing; end -300 100 270; moves 0; +star 5 bo"
 
@@ -1244,16 +1258,29 @@ test "three children point their pens on the meadow" {
     expect previewed.contains("points='0.00,-100.00 -300.00,-100.00'")
     expect receive("projector")
       == "stretch 2 0 100 60 bo bo @270 @270:300\nhits 2 5\nscore 1 5 0 playing"
+  })
+}
 
-    // The next stretch goes on from his heading.
+test "the next stretch goes on from the heading that was faced" {
+  with_projector(() => {
+    draw_all(to_a_slant + [("bo", "face 270 forward 300")])
     expect send("cy", "draw forward 50") == "ok"
     expect receive("projector")
       == "stretch 3 -300 100 270 cy cy 0 0:50\nhits 3 5\nscore 1 5 0 playing"
+
     expect send("bo", "draw face 0") == "ok"
     expect receive("projector")
       == "stretch 2 0 100 60 bo bo @0\nmove 3 0 100 0 bo\nhits 3 1\nscore 1 5 0 playing"
+  })
+}
 
-    // Nothing comes of a bad number, or of too many commands.
+// Bo's second face swings Cy onto the first star.
+const facing_up: List<(Str, Str)> =
+  to_a_slant + [("bo", "face 270 forward 300"), ("cy", "forward 50"), ("bo", "face 0")]
+
+test "nothing comes of a face with a bad number, or of too many faces" {
+  with_projector(() => {
+    draw_all(facing_up)
     for source in ["face", "face up", "face 1.5", "face 9223372036854775808"] {
       expect send("bo", "draw {source}").starts_with("error broken ")
     }
@@ -1262,11 +1289,21 @@ test "three children point their pens on the meadow" {
     expect send("bo", "draw repeat 2500 [face 0] face 0").starts_with("error overlong ")
     expect receive("projector") == ""
 
+    send_sigterm()
+    start([])
+    sign_in("later", "ann")
+    expect send("later", "show bo") == "ok face 0"
+  })
+}
+
+test "a drawing with a face has the same picture after a restart" {
+  with_projector(() => {
+    draw_all(facing_up)
     picture = send("ann", "picture")
     send_sigterm()
     start([])
     sign_in("later", "ann")
-    expect send("later", "show bo") == "ok face 0" and send("later", "picture") == picture
+    expect send("later", "picture") == picture
   })
 }
 
