@@ -6,33 +6,13 @@ import server/scenarios {
   write_bytes, write_file,
 }
 import ./client { Label, Mirror, labels_in }
+import ./scenes/steps {
+  ann_tries_swinging_bo, arrive, complete_redraw, draw_all, enroll, into_pond, no_trial,
+  on_to_fifth_star, receive, send, send_all, sign_in, stale, to_first_star, tokens, with_meadow,
+  with_page, with_projector, with_server,
+}
 
 with scenarios
-
-const tokens = "TOKENS=ann:ann-0123456789abcdef,bo:bo-0123456789abcdef,cy:cy-0123456789abcdef"
-
-// Starts a server for Ann, Bo and Cy, with a page file that has these lines.
-fn with_page(lines: Str, autostart: Bool = true, scenario: fn()) {
-  scenarios.run(
-    main,
-    autostart,
-    settings: ["--listen", "127.0.0.1:8090", "--page", "small.page", tokens],
-    files: [("small.page", lines)],
-    scenario,
-  )
-}
-
-fn with_server(scenario: fn()) { with_page("star 0 150 15\npond 150 100 20\n", scenario) }
-
-// Starts a server for Ann, Bo and Cy with no --page, so that it uses the built-in one.
-fn with_meadow(scenario: fn()) {
-  scenarios.run(main, settings: ["--listen", "127.0.0.1:8090", tokens], scenario)
-}
-
-// Restarts the server with these children in the club too.
-fn enroll(names: [Text]) {
-  start([tokens + names.map(name => ",{name}:{name}-0123456789abcdef").join("")])
-}
 
 // Stops the server, and starts it with these settings changed. Returns the moment in between.
 fn restart(settings: [Text]) -> scenarios.Checkpoint {
@@ -47,48 +27,6 @@ fn check_wont_start(settings: [Text], reason: Str) {
   since = restart(settings)
   expect since.exit_codes() == [2] and since.was_logged(reason)
   expect since.places_reached("0123456789").is_empty() and since.output() == ""
-}
-
-// Sends a line on the named connection, which stays open, and returns the lines that come back.
-fn send(connection: Str, line: Str) -> Text {
-  write_bytes(connection, "{line}\n", 10s).bytes().utf8_lossy().trim_end()
-}
-
-fn receive(connection: Str) -> Text {
-  write_bytes(connection, "", 1s).bytes().utf8_lossy().trim_end()
-}
-
-fn sign_in(connection: Str, child: Str) {
-  expect send(connection, "hello {child}-0123456789abcdef") == "ok {child}"
-}
-
-// Opens a connection for each of these children, which has the child's name.
-fn arrive(children: [Str]) {
-  for child in children { sign_in(child, child) }
-}
-
-// Signs Ann, Bo and Cy in on the meadow, with a connection called "projector" that watches.
-fn with_projector(scenario: fn()) {
-  with_meadow(() => {
-    enroll(["projector"])
-    arrive(["ann", "bo", "cy", "projector"])
-    send_all("projector", ["watch"])
-    scenario()
-  })
-}
-
-// Has each child draw their program, and reads the projector's updates so that none are left.
-fn draw_all(edits: [(Str, Str)]) {
-  for (child, source) in edits { expect send(child, "draw {source}") == "ok" }
-  _ = receive("projector")
-}
-
-// Returns the mirror of a client that has only just connected.
-fn complete_redraw() -> Mirror {
-  sign_in("newcomer", "cy")
-  redraw = Mirror(send("newcomer", "watch"))
-  close("newcomer")
-  redraw
 }
 
 test "a child's program replaces their own, and anyone in the club can read it" {
@@ -753,14 +691,6 @@ test "a try reserves no place, and refuses what a draw would with the same error
   })
 }
 
-const no_trial = "error missing you have no trial, so try some commands first"
-const stale = "error stale the drawing has changed, so try again"
-
-// Sends each of these requests, which all have to get `ok`.
-fn send_all(connection: Str, requests: [Str]) {
-  for request in requests { expect send(connection, request).starts_with("ok") }
-}
-
 test "keep saves the latest working trial, once" {
   with_server(() => {
     arrive(["ann"])
@@ -994,20 +924,6 @@ test "trying, previewing and aiming work while watching, send no update, and nee
     start([])
     expect complete_redraw() == before
   })
-}
-
-// On the meadow, Bo's stretch ends on the first star.
-const to_first_star: List<(Str, Str)> = [("ann", "forward 100"), ("bo", "forward 50")]
-
-// From there, this reaches the fifth.
-const on_to_fifth_star = "turn -99 forward 304"
-
-// If Ann draws this instead, it swings Bo off his star and into a pond.
-const into_pond = "forward 100 turn 60 forward 50"
-
-fn ann_tries_swinging_bo() {
-  expect send("ann", "try {into_pond}")
-    == "ok score 0 5 1 playing; end 43.30125 125 60; moves 1; -star 1 bo; +pond 6 bo"
 }
 
 test "on an empty drawing, aim starts from the middle, and still only takes a star" {
