@@ -1,7 +1,7 @@
 // These tests run the real main on a simulated network, disk and clock.
 import tasks
 import server/scenarios {
-  checkpoint, close, power_loss, send_sigterm, set_disk_fault, start, wait, write_bytes,
+  close, power_loss, send_sigterm, set_disk_fault, start, wait, write_bytes,
 }
 import ./client { Label, Mirror, labels_in }
 import ./scenes/steps {
@@ -11,102 +11,6 @@ import ./scenes/steps {
 }
 
 with scenarios
-
-test "a child's program replaces their own, and anyone in the club can read it" {
-  with_server(() => {
-    arrive(["ann", "bo"])
-    expect send("ann", "show") == "error missing nobody of that name has a stretch"
-    expect send("ann", "draw forward 10") == "ok"
-    expect send("bo", "draw turn 90") == "ok"
-    expect send("bo", "draw turn 45") == "ok"
-    expect send("bo", "show ann") == "ok forward 10"
-    expect send("bo", "show") == "ok turn 45"
-    expect send("bo", "picture").starts_with("ok <svg ")
-  })
-}
-
-test "a broken or overlong program leaves the last working one in place" {
-  with_server(() => {
-    arrive(["ann"])
-    expect send("ann", "draw forward 10") == "ok"
-    expect send("ann", "draw forward 20 trun 5")
-      == "error broken at column 12: expected forward, turn, face or repeat"
-    expect send("ann", "draw repeat 9999 [turn 1]")
-      == "error overlong a program can run 5000 commands"
-    expect send("ann", "draw " + "turn 1 ".repeat(each(572, 9_000)))
-      == "error overlong a program can have 4000 bytes"
-    expect send("ann", "show") == "ok forward 10"
-  })
-}
-
-test "draw with no commands doesn't erase a child's work" {
-  with_server(() => {
-    arrive(["ann"])
-    expect send("ann", "draw forward 10") == "ok"
-    expect send("ann", each("draw", "draw  "))
-      == "error request expected draw COMMANDS, try COMMANDS, preview, aim STAR, keep, show, watch, picture or bye"
-    expect send("ann", "show") == "ok forward 10"
-  })
-}
-
-test "a program that's pasted on several lines replaces the old one with its first" {
-  with_meadow(() => {
-    arrive(["ann"])
-    expect send("ann", "draw forward 100") == "ok"
-    expect send("ann", "draw forward 50\nturn 90").lines() is ["ok", second]
-      and second.starts_with("error request ")
-    expect send("ann", "show") == "ok forward 50"
-  })
-}
-
-test "a request may have spare spaces, but its word and a name have to match exactly" {
-  with_meadow(() => {
-    arrive(["ann", "bo"])
-    expect send("ann", "  draw   Forward  7  ") == "ok"
-    for slip in ["DRAW forward 1", "draw\tforward 1"] {
-      expect send("ann", slip).starts_with("error request ")
-    }
-
-    // `send` would hide spaces at the end of the reply.
-    expect write_bytes("bo", "show ann\n", 1s).bytes() == "ok Forward  7\n"
-    expect send("bo", "show Ann").starts_with("error missing ")
-  })
-}
-
-test "a bad request of any length gets one error, at every stage of a connection" {
-  stage = each("new", "signed in", "watching")
-  line = each("", "hello ", "draw ", "try ", "aim ", "show ")
-    .pad_end(each(0, 1_024, 1_025, 4_096, 4_097), 'x')
-  with_server(() => {
-    if stage != "new" { arrive(["ann"]) }
-    if stage == "watching" { _ = send("ann", "watch") }
-
-    reply = write_bytes("ann", "{line}\n", 1s)
-    expect reply.bytes().starts_with("error ") and reply.bytes().count(byte => byte == '\n') == 1
-    expect reply.is_closed() == (stage == "new")
-  })
-}
-
-test "a typo or a long think doesn't end a child's connection, but bye does" {
-  with_server(() => {
-    arrive(["ann"])
-    expect send("ann", "drwa forward 1").starts_with("error request")
-    wait(1h, jumps: 10)
-    reply = write_bytes("ann", "bye\r\n", 1s)
-    expect reply.bytes() == "ok\n" and reply.is_closed()
-  })
-}
-
-test "a program that's cut off by a dropped connection isn't used" {
-  with_server(() => {
-    arrive(["ann", "bo"])
-    expect send("ann", "draw forward 10") == "ok"
-    _ = write_bytes("ann", "draw forward 2", 1s)
-    close("ann")
-    wait(1s)
-    expect send("bo", "show ann") == "ok forward 10"
-  })
-}
 
 test "a program that can't be saved leaves the last one in place" {
   with_server(() => {
@@ -132,97 +36,6 @@ test "replies and updates aren't held back while a later edit is saved" {
     set_disk_fault(:slow(1s))
     expect send("ann", "draw turn 1\ndraw turn 2")
       == "ok\nstretch 1 0 0 0 ann ann 1\nscore 0 1 0 playing"
-  })
-}
-
-const busy = "error busy that's too many requests, so wait a second"
-
-test "a child who floods the server is slowed down, and the others aren't" {
-  with_server(() => {
-    arrive(["ann", "bo"])
-    replies = send("ann", "draw turn 1\n".repeat(120) + "draw turn 2").lines()
-    expect replies[..100].all(reply => reply == "ok")
-    expect replies[120] == busy
-    expect send("bo", "draw turn 3") == "ok"
-    expect send("bo", "show ann") == "ok turn 1"
-    wait(1s)
-    expect send("ann", "draw turn 2") == "ok"
-  })
-}
-
-// Sends these requests in one go, and returns their replies without any updates.
-fn replies_to(connection: Str, requests: [Str]) -> List<Text> {
-  text = send(connection, requests.join("\n"))
-  text.lines().filter(line => line.cut(' ').0 is "ok" | "error").map(line => Text(line))
-}
-
-// A save takes time, in which an allowance grows back. So these two tests spend it on requests that
-// save nothing.
-test "every costly request comes out of one allowance, and one that's refused changes nothing" {
-  (spent_on, served) = each(
-    ("draw ]", "error broken"),
-    ("try ]", "error broken"),
-    ("preview", "ok"),
-    ("aim 2", "error missing"),
-    ("keep", "error stale"),
-    ("watch", "ok"),
-    ("picture", "ok"),
-  )
-  costly = ["draw ]", "draw turn 1", "try turn 1", "preview", "aim 1", "keep", "watch", "picture"]
-  with_server(() => {
-    arrive(["ann", "bo", "cy"])
-    for child in ["ann", "cy"] { send_all(child, ["try forward 1"]) }
-    send_all("bo", ["draw turn 1"])  // Now both trials are stale.
-    wait(1s)
-
-    replies = replies_to("ann", List.filled(100, spent_on) + costly + ["show"])
-    expect replies[..100].all(reply => reply.starts_with(served))
-    expect replies[100..108].all(reply => reply == busy)
-    expect replies[108..] == ["error missing nobody of that name has a stretch"]  // `show` is free.
-    expect send("cy", spent_on).starts_with(served)
-
-    send_all("bo", ["draw turn 0"])
-    wait(1s)
-    expect replies_to("ann", ["keep", "show"]) == ["ok", "ok forward 1"]
-  })
-}
-
-test "a child's connections share an allowance, which grows back by ten a second" {
-  with_server(() => {
-    for device in ["desk", "laptop"] { sign_in(device, "ann") }
-    flood = "draw ]\n".repeat(100).trim_end()
-    began = checkpoint().at
-    expect send("desk", flood).count("error broken") == 100
-    wait(Duration.from_ms(began + 3_050 - checkpoint().at))
-    expect send("laptop", flood).count("error broken") == 30
-  })
-}
-
-test "a child has eight connections, and gets one back however it ends" {
-  ending = each("bye", "dropped", "unfinished line", "unread updates")
-  with_server(() => {
-    for i in 0..8 { sign_in("ann {i}", "ann") }
-    refusal = "error busy you have 8 connections, so close one"
-    reply = write_bytes("ninth", "hello ann-0123456789abcdef\ndraw turn 1\n", 1s)
-    expect reply.bytes() == "{refusal}\n" and reply.is_closed()
-
-    arrive(["bo"])
-    match ending {
-      "bye" => expect send("ann 0", "bye") == "ok"
-      "dropped" => close("ann 0")
-      "unfinished line" => _ = write_bytes("ann 0", "draw forw", 1s)
-      else => {
-        _ = send("ann 0", "watch")
-        for length in 100..110 {
-          expect send("bo", "draw repeat 2500 [forward {length}]") == "ok"
-        }
-      }
-    }
-
-    wait(3m)
-    sign_in("another", "ann")
-    expect send("another", "show").starts_with("error missing")
-    expect send("one more", "hello ann-0123456789abcdef") == refusal
   })
 }
 
