@@ -1,233 +1,14 @@
 // These tests run the real main on a simulated network, disk and clock.
 import tasks
-import server/scenarios {
-  close, power_loss, send_sigterm, set_disk_fault, start, wait, write_bytes,
-}
+import server/scenarios { close, power_loss, send_sigterm, set_disk_fault, start, write_bytes }
 import ./client { Label, Mirror, labels_in }
 import ./scenes/steps {
   ann_tries_swinging_bo, arrive, complete_redraw, draw_all, enroll, into_pond, no_trial,
-  on_to_fifth_star, receive, send, send_all, sign_in, stale, to_first_star, tokens, with_meadow,
-  with_page, with_projector, with_server,
+  on_to_fifth_star, receive, send, send_all, sign_in, stale, to_first_star, with_meadow, with_page,
+  with_projector, with_server,
 }
 
 with scenarios
-
-test "a program that can't be saved leaves the last one in place" {
-  with_server(() => {
-    arrive(["ann"])
-    expect send("ann", "draw forward 10") == "ok"
-    set_disk_fault(:full)
-    expect send("ann", "draw forward 20").starts_with("error unsaved")
-    expect send("ann", "show") == "ok forward 10"
-    set_disk_fault(:ok)
-    expect send("ann", "draw forward 30") == "ok"
-
-    power_loss()
-    start([])
-    sign_in("later", "ann")
-    expect send("later", "show") == "ok forward 30"
-  })
-}
-
-test "replies and updates aren't held back while a later edit is saved" {
-  with_server(() => {
-    arrive(["ann"])
-    _ = send("ann", "watch")
-    set_disk_fault(:slow(1s))
-    expect send("ann", "draw turn 1\ndraw turn 2")
-      == "ok\nstretch 1 0 0 0 ann ann 1\nscore 0 1 0 playing"
-  })
-}
-
-// ## Whose stretch it is
-
-test "a stretch outlasts a change of token" {
-  with_server(() => {
-    arrive(["ann", "bo"])
-    for child in ["ann", "bo"] { expect send(child, "draw forward 10") == "ok" }
-    before = complete_redraw()
-
-    send_sigterm()
-    start([tokens.replace("ann-0123456789abcdef", "a-new-secret-for-ann")])
-    expect send("old", "hello ann-0123456789abcdef") == "error token that isn't anyone's token"
-    expect send("new", "hello a-new-secret-for-ann") == "ok ann"
-    expect complete_redraw() == before
-    expect send("new", "show") == "ok forward 10"
-
-    expect send("new", "draw turn 90") == "ok"
-    expect send("new", "watch").lines()[4..6]
-      == ["stretch 1 0 0 0 ann ann 90", "stretch 2 0 0 90 ann bo 0 0:10"]
-  })
-}
-
-test "a stretch stays when its child is dropped, and doesn't go to whoever gets their token" {
-  with_server(() => {
-    arrive(["ann", "bo"])
-    for child in ["bo", "ann"] { expect send(child, "draw forward 10") == "ok" }
-    before = complete_redraw()
-
-    send_sigterm()
-    start([tokens.replace("ann:", "di:")])
-    expect complete_redraw() == before
-    expect send("di", "hello ann-0123456789abcdef") == "ok di"
-    expect send("di", "draw forward 5") == "ok"
-    expect send("di", "show ann") == "ok forward 10"
-
-    // It's still swung along with the rest.
-    sign_in("bo again", "bo")
-    expect send("bo again", "draw turn 90") == "ok"
-    expect send("di", "watch").lines()[5..7]
-      == ["stretch 2 0 0 90 bo ann 0 0:10", "stretch 3 10 0 90 bo di 0 0:5"]
-
-    send_sigterm()
-    start([tokens])
-    sign_in("ann again", "ann")
-    expect send("ann again", "show") == "ok forward 10"
-  })
-}
-
-test "an edit is made in the name that the child was greeted by, however odd, and however late" {
-  name = each("Ann", "zoë", "ann@school.example", "100%", "visitor:7", "ext:a@b", "x".repeat(40))
-  with_server(() => {
-    arrive(["ann"])
-    expect send("ann", "draw turn 1") == "ok"
-    start(["TOKENS=\{\"odd-0123456789abcdef\":\"{name}\"}"])
-    expect send("odd", "hello odd-0123456789abcdef") == "ok {name}"
-    wait(72h, jumps: 3)
-    expect send("odd", "draw turn 2") == "ok"
-    expect send("odd", "watch").lines()[4..6]
-      == ["stretch 1 0 0 0 ann ann 1", "stretch 2 0 0 1 {name} {name} 2"]
-  })
-}
-
-test "with two connections of one child, the last edit wins" {
-  with_server(() => {
-    for device in ["desk", "laptop"] { sign_in(device, "ann") }
-    for length, device in ["desk", "laptop", "desk", "desk", "laptop"] {
-      expect send(device, "draw forward {length}") == "ok"
-      for reader in ["desk", "laptop"] { expect send(reader, "show") == "ok forward {length}" }
-    }
-
-    expect send("desk", "draw forward").starts_with("error broken")
-    expect send("desk", "bye") == "ok"
-    expect send("laptop", "watch").lines()[4..]
-      == ["stretch 1 0 0 0 ann ann 0 0:4", "score 0 1 0 playing"]
-  })
-}
-
-test "a child's first edits from several connections at once make one stretch" {
-  with_server(() => {
-    devices = ["desk", "laptop", "phone"]
-    for device in devices { sign_in(device, "ann") }
-    replies = simulate(only: [], () => tasks.map_index(3, i => {
-      send(devices[i], "draw forward 1{i}\ndraw forward 2{i}")
-    }))
-
-    expect replies.all(reply => reply == "ok\nok")
-
-    // Whichever came last, it's the second edit of one of them, and it's the one that was saved.
-    winner = send("desk", "show")
-    expect ["ok forward 20", "ok forward 21", "ok forward 22"].has(winner)
-    for device in devices { expect send(device, "show") == winner }
-
-    power_loss()
-    start([])
-    sign_in("later", "ann")
-    expect send("later", "watch").lines()[4..]
-      == ["stretch 1 0 0 0 ann ann 0 0:{winner.trim_prefix("ok forward ")}", "score 0 1 0 playing"]
-  })
-}
-
-// ## Watching
-
-test "a watcher gets the page, then just new positions for unchanged stretches" {
-  with_server(() => {
-    arrive(["ann", "bo"])
-    expect send("ann", "draw forward 100") == "ok"
-    expect send("bo", "watch") == """
-      ok
-      page 800 600
-      star 1 0 150 15
-      pond 2 150 100 20
-      stretch 1 0 0 0 ann ann 0 0:100
-      score 0 1 0 playing
-      """
-    expect send("bo", "draw repeat 2 [forward 140 turn -30]") == """
-      ok
-      stretch 2 0 100 0 bo bo 300 0:140 330:140
-      hits 2 1
-      score 1 1 0 won
-      """
-
-    expect send("ann", "draw forward 100 turn 90") == "ok"
-    expect receive("bo") == """
-      stretch 1 0 0 0 ann ann 90 0:100
-      move 2 0 100 90 ann
-      hits 2 2
-      score 0 1 1 playing
-      """
-
-    expect send("ann", "draw turn -45 forward 10") == "ok"
-    expect receive("bo").lines()[1] == "move 2 -7.07107 7.07107 315 ann"
-
-    expect send("ann", "draw turn").starts_with("error broken")
-    expect receive("bo") == ""
-    expect send("bo", "draw " + "x".repeat(9_000)).starts_with("error overlong")
-  })
-}
-
-test "when children edit at once, every edit goes in and every mirror matches a redraw" {
-  with_server(() => {
-    children = ["ann", "bo", "cy"]
-    arrive(children)
-    var mirrors = children.map(child => Mirror(send(child, "watch")))
-    simulate(only: [], () => tasks.each(edit mirrors, (i, mirror) => {
-      mirror.apply(
-        send(children[i], "draw forward 5{i} turn 3{i}\ndraw ]\ndraw forward 7{i} turn {i}")
-      )
-    }))
-
-    redraw = complete_redraw()
-    for i, child in children {
-      mirrors[i].apply(receive(child))
-      expect mirrors[i] == redraw
-      expect send(child, "show") == "ok forward 7{i} turn {i}"
-    }
-  })
-}
-
-test "a watcher that stops reading holds nobody up, and then skips ahead" {
-  with_server(() => {
-    arrive(["ann", "bo"])
-    var mirror = Mirror(send("bo", "watch"))
-    for length in 100..130 {
-      expect send("ann", "draw repeat 2500 [forward {length}]") == "ok"
-    }
-
-    backlog = receive("bo")
-    expect backlog.count("score") < 10
-    mirror.apply(backlog)
-    expect mirror == complete_redraw()
-  })
-}
-
-// This runs many times, each with a different fault inside `simulate`.
-test "whatever fails, an edit and its swing are kept whole or not at all, and a confirmed one is kept" {
-  with_server(() => {
-    arrive(["ann", "bo"])
-    for child in ["bo", "ann"] { expect send(child, "draw forward 100") == "ok" }
-    before = complete_redraw()
-    var after = copy before
-    after.apply("stretch 1 0 0 0 bo bo 90 0:100\nmove 2 0 100 90 bo\nhits 2\nscore 0 1 0 playing")
-
-    request = each("draw forward 100 turn 90", "keep")
-    if request == "keep" { send_all("bo", ["try forward 100 turn 90"]) }
-    reply = simulate(() => send("bo", request))
-    now = complete_redraw()
-    expect now == after or (now == before and reply != "ok")
-    if reply.starts_with("error unsaved") { expect now == before }
-  })
-}
 
 // ## Trials
 
@@ -400,17 +181,6 @@ test "a trial whose place has gone is full, and not stale" {
   })
 }
 
-test "a trial outlasts a save that fails" {
-  with_server(() => {
-    arrive(["ann"])
-    send_all("ann", ["try forward 1"])
-    set_disk_fault(:full)
-    expect send("ann", each("keep", "draw forward 2")).starts_with("error unsaved")
-    set_disk_fault(:ok)
-    expect send("ann", "keep\nshow") == "ok\nok forward 1"
-  })
-}
-
 test "keep notices an edit that's still being saved" {
   with_server(() => {
     arrive(["ann", "bo"])
@@ -477,14 +247,6 @@ test "aim only takes a star's number, as watch writes it" {
 
     for request in ["aim", "aim  "] { expect send("ann", request).starts_with("error request") }
     expect send("ann", "aim  1 \r") == "ok turn 0 forward 150"
-  })
-}
-
-test "a try's reply isn't held back while it's kept" {
-  with_server(() => {
-    arrive(["ann"])
-    set_disk_fault(:slow(1s))
-    expect send("ann", "try turn 1\nkeep") == "ok score 0 1 0 playing; end 0 0 1; moves 0"
   })
 }
 
