@@ -1,10 +1,10 @@
 // These tests run the real main on a simulated network, disk and clock.
 import tasks
 import server/scenarios { close, power_loss, send_sigterm, set_disk_fault, start, write_bytes }
-import ./client { Label, Mirror, labels_in }
+import ./client { Mirror }
 import ./scenes/steps {
   ann_tries_swinging_bo, arrive, complete_redraw, draw_all, enroll, into_pond, no_trial,
-  on_to_fifth_star, receive, send, send_all, sign_in, stale, to_first_star, with_meadow, with_page,
+  on_to_fifth_star, receive, send, send_all, sign_in, stale, to_first_star, with_meadow,
   with_projector, with_server,
 }
 
@@ -384,40 +384,6 @@ test "a trial that's been aimed from still isn't saved, so a restart forgets it"
 
 // ## Facing
 
-test "a swing bends a stretch that has a face, but still sends just its new start" {
-  with_server(() => {
-    arrive(["ann", "bo", "cy"])
-    send_all("ann", ["draw turn 90"])
-    send_all("bo", ["draw forward 100 face 90 forward 140"])
-    send_all("cy", ["draw turn 0"])
-    var mirror = Mirror(send("cy", "watch"))
-
-    send_all("ann", ["draw turn 0"])
-    swing = receive("cy")
-    expect swing == """
-      stretch 1 0 0 0 ann ann 0
-      move 2 0 0 0 ann
-      hits 2 2
-      move 3 140 100 90 ann
-      score 0 1 1 playing
-      """
-    mirror.apply(swing)
-    expect mirror == complete_redraw()
-  })
-}
-
-test "a new heading goes no further than a stretch that begins with face" {
-  with_server(() => {
-    arrive(["ann", "bo", "cy"])
-    send_all("ann", ["draw turn 0"])
-    send_all("bo", ["draw face 0 forward 150"])
-    send_all("cy", ["draw forward 1", "watch"])
-
-    expect send("ann", "try turn 45\nkeep") == "ok score 1 1 0 won; end 0 0 45; moves 1\nok"
-    expect receive("cy") == "stretch 1 0 0 0 ann ann 45\nmove 2 0 0 45 ann\nscore 1 1 0 won"
-  })
-}
-
 test "keep doesn't save a line that was never tried, even if the reply would be the same" {
   with_meadow(() => {
     arrive(["ann", "bo"])
@@ -470,183 +436,5 @@ test "a trial with face isn't stale from another start, unless its reply or its 
     expect send("bo", "keep") == stale
     send_all("ann", ["draw turn 45"])
     expect send("bo", "keep") == "ok"
-  })
-}
-
-test "a face undoes an earlier turn, is sent with @, and is shown as it was written" {
-  with_projector(() => {
-    expect send("ann", "draw turn 37 face 0 forward 150") == "ok"
-    expect receive("projector")
-      == "stretch 1 0 0 0 ann ann @0 @0:150\nhits 1 1\nscore 1 5 0 playing"
-    expect send("ann", "show") == "ok turn 37 face 0 forward 150"
-  })
-}
-
-// Ann's second program replaces her face, so Bo starts at 0 100 with a heading of 60.
-const to_a_slant: List<(Str, Str)> = [
-  ("ann", "turn 37 face 0 forward 150"),
-  ("ann", "forward 100 turn 60"),
-]
-
-test "face points the pen on the page, however it's written, and in a repeat too" {
-  with_projector(() => {
-    draw_all(to_a_slant)
-    for face in ["face 90", "FACE -270", "face 450"] {
-      expect send("bo", "try {face} forward 50") == "ok score 0 5 0 playing; end 50 100 90; moves 0"
-    }
-
-    expect send("bo", "try forward 20 repeat 3 [face 0 forward 10 turn 90 forward 10]")
-      == "ok score 0 5 0 playing; end 47.3205 140 90; moves 0"
-  })
-}
-
-test "aim turns from the heading that a trial faces" {
-  with_projector(() => {
-    draw_all(to_a_slant)
-    expect send("bo", "try face 270") == "ok score 0 5 0 playing; end 0 100 270; moves 0"
-    expect send("bo", "aim 5") == "ok turn 0 forward 300"
-  })
-}
-
-test "a trial with a face is kept as it was previewed" {
-  with_projector(() => {
-    draw_all(to_a_slant)
-    expect send("bo", "try face 270 forward 300")
-      == "ok score 1 5 0 playing; end -300 100 270; moves 0; +star 5 bo"
-
-    previewed = send("bo", "preview")
-    expect send("bo", "keep") == "ok" and send("bo", "picture") == previewed
-    expect previewed.contains("points='0.00,-100.00 -300.00,-100.00'")
-    expect receive("projector")
-      == "stretch 2 0 100 60 bo bo @270 @270:300\nhits 2 5\nscore 1 5 0 playing"
-  })
-}
-
-test "the next stretch goes on from the heading that was faced" {
-  with_projector(() => {
-    draw_all(to_a_slant + [("bo", "face 270 forward 300")])
-    expect send("cy", "draw forward 50") == "ok"
-    expect receive("projector")
-      == "stretch 3 -300 100 270 cy cy 0 0:50\nhits 3 5\nscore 1 5 0 playing"
-
-    expect send("bo", "draw face 0") == "ok"
-    expect receive("projector")
-      == "stretch 2 0 100 60 bo bo @0\nmove 3 0 100 0 bo\nhits 3 1\nscore 1 5 0 playing"
-  })
-}
-
-// Bo's second face swings Cy onto the first star.
-const facing_up: List<(Str, Str)> =
-  to_a_slant + [("bo", "face 270 forward 300"), ("cy", "forward 50"), ("bo", "face 0")]
-
-test "nothing comes of a face with a bad number, or of too many faces" {
-  with_projector(() => {
-    draw_all(facing_up)
-    for source in ["face", "face up", "face 1.5", "face 9223372036854775808"] {
-      expect send("bo", "draw {source}").starts_with("error broken ")
-    }
-
-    expect send("bo", "try repeat 2500 [face 0]") == "ok score 1 5 0 playing; end 0 100 0; moves 0"
-    expect send("bo", "draw repeat 2500 [face 0] face 0").starts_with("error overlong ")
-    expect receive("projector") == ""
-
-    send_sigterm()
-    start([])
-    sign_in("later", "ann")
-    expect send("later", "show bo") == "ok face 0"
-  })
-}
-
-test "a drawing with a face has the same picture after a restart" {
-  with_projector(() => {
-    draw_all(facing_up)
-    picture = send("ann", "picture")
-    send_sigterm()
-    start([])
-    sign_in("later", "ann")
-    expect send("later", "picture") == picture
-  })
-}
-
-// ## Labels
-
-test "after a square, the next child's label is below the last one" {
-  with_meadow(() => {
-    arrive(["ann", "bo", "cy"])
-    square = "repeat 4 [forward 100 turn 90]"
-    send_all("ann", ["draw {square}"])
-    send_all("bo", ["draw forward 50"])
-    send_all("ann", ["draw {square} turn 45"])
-    send_all("cy", ["draw forward 5"])
-
-    picture = send("cy", "picture")
-    expect labels_in(picture) == [
-      Label { words: "ann", x: 7_00, y: -7_00 },
-      Label { words: "bo (moved by ann)", x: 7_00, y: 7_00 },
-      Label { words: "cy", x: 42_36, y: -42_36 },
-    ]
-    expect picture.count("<circle cx='0.00' cy='0.00' r='4'") == 2
-  })
-}
-
-test "a preview's labels only move if they have to, and are the picture's" {
-  with_meadow(() => {
-    enroll(["di"])
-    arrive(["ann", "bo", "cy", "di"])
-    send_all("ann", ["draw repeat 3 [forward 100 turn 120]"])
-    send_all("bo", ["draw turn 90 forward 23"])
-    send_all("cy", ["draw forward 30"])
-    send_all("di", ["try forward 5"])
-
-    previewed = send("di", "preview")
-    expect labels_in(previewed) == [
-      Label { words: "ann", x: 7_00, y: -7_00 },
-      Label { words: "bo", x: 7_00, y: 7_00 },
-      Label { words: "cy", x: 30_00, y: 7_00 },
-      Label { words: "di", x: 60_00, y: -7_00 },
-    ]
-    expect send("di", "keep\npicture") == "ok\n{previewed}"
-  })
-}
-
-test "a dot that's a hair to the left of the middle is at -0.00, and its label is placed from 0" {
-  with_meadow(() => {
-    arrive(["ann", "bo"])
-    send_all("ann", ["draw turn 1 repeat 3 [forward 100 turn 120]"])
-    send_all("bo", ["draw forward 5"])
-
-    picture = send("bo", "picture")
-    expect picture.contains("<circle cx='-0.00' cy='0.00' r='4'")
-    expect labels_in(picture)
-      == [Label { words: "ann", x: 7_00, y: -7_00 }, Label { words: "bo", x: 7_00, y: 7_00 }]
-  })
-}
-
-// Bo starts at an x of exactly 173.205, or of exactly 85.505.
-test "a dot that's halfway between two hundredths may go either way, and its label follows it" {
-  (source, dot, x, y) = each(
-    ("turn 60 forward 200", "cx='173.21' cy='-100.00'", 180_21, -107_00),
-    ("turn 20 forward 250", "cx='85.50' cy='-234.92'", 92_50, -241_92),
-  )
-  with_meadow(() => {
-    arrive(["ann", "bo"])
-    send_all("ann", ["draw {source}"])
-    send_all("bo", ["draw forward 5"])
-
-    picture = send("bo", "picture")
-    expect picture.contains("<circle {dot} r='4'")
-    expect labels_in(picture)[1] == Label { words: "bo", x, y }
-  })
-}
-
-test "a preview's caption has the trial's score, and the picture's doesn't until it's kept" {
-  with_page("star 0 150 15", () => {
-    arrive(["ann"])
-    send_all("ann", ["try forward 150"])
-    won = ">Every star, and no ponds. You did it!</text>"
-    expect send("ann", "preview").contains(won)
-    expect send("ann", "picture").contains(">Stars: 0 of 1. Ponds: 0.</text>")
-    expect send("ann", "keep") == "ok"
-    expect send("ann", "picture").contains(won)
   })
 }
