@@ -2,7 +2,8 @@
 import markup
 import ./drawing { Drawing, Stretch }
 import ./page { Mark, half_height, half_width }
-import ./pen { Point }
+import ./pen
+import ./position { Position }
 import ./stacking { LabelBox }
 
 // Generously more than it takes to build one point of a line.
@@ -64,43 +65,37 @@ fn star(mark: Mark, is_hit: Bool) -> Html {
 
 fn line(stretch: Stretch, color: Str) -> Html {
   points = stretch.program.path.line_from(stretch.start).points.map(point => {
-    (x, y) = coordinates(point)
+    Position { x, y } = position.of(point)
     "{x},{y}"
   })
 
   "<polyline points='{points.join(" ")}' fill='none' stroke='{color}' stroke-width='2' stroke-linejoin='round'/>"
 }
 
-fn label(stretch: Stretch, box: LabelBox, color: Str) -> Html {
-  (x, y) = coordinates(stretch.start.point)
-  (dx, dy) = (offset(x, box.left), offset(y, box.baseline))
-  dot: Html = "<circle cx='{x}' cy='{y}' r='4' fill='{color}'/>"
-  "{dot}<text x='{x}' y='{y}' dx='{dx}' dy='{dy}' font-size='12' fill='{color}'>{label_words(stretch)}</text>"
-}
-
-fn label_words(stretch: Stretch) -> Text {
-  mover = if stretch.moved_by == stretch.owner { "" } else { " (moved by {stretch.moved_by})" }
-  for_xml("{stretch.owner}{mover}")
-}
-
 // This is measured from the dot as it's written, so that rounding can't make two labels overlap.
 fn box_beside_dot(stretch: Stretch) -> LabelBox {
-  (x, y) = coordinates(stretch.start.point)
+  Position { x, y } = position.of(stretch.start.point)
   LabelBox {
-    left: hundredths(x) + 7_00,
-    baseline: hundredths(y) - 7_00,
+    left: x.hundredths + 7_00,
+    baseline: y.hundredths - 7_00,
     characters: label_words(stretch).char_count(),
   }
 }
 
-type Steps = Decimal(2)
-
-fn hundredths(coordinate: Str) -> Int {
-  (Steps.read(coordinate) else panic("a coordinate has two places")).units
+fn label(stretch: Stretch, box: LabelBox, color: Str) -> Html {
+  Position { x, y } = position.of(stretch.start.point)
+  (dx, dy) = (steps(box.left - x.hundredths), steps(box.baseline - y.hundredths))
+  dot: Html = "<circle cx='{x}' cy='{y}' r='4' fill='{color}'/>"
+  "{dot}<text x='{x}' y='{y}' dx='{dx}' dy='{dy}' font-size='12' fill='{color}'>{label_words(stretch)}</text>"
 }
 
-fn offset(from: Str, to: Int) -> Text {
-  Steps.units(to - hundredths(from)).text().without_trailing_zeros()
+type Hundredths = Decimal(2)
+
+fn steps(hundredths: Int) -> Text { Hundredths.units(hundredths).text().without_trailing_zeros() }
+
+fn label_words(stretch: Stretch) -> Text {
+  mover = if stretch.moved_by == stretch.owner { "" } else { " (moved by {stretch.moved_by})" }
+  for_xml("{stretch.owner}{mover}")
 }
 
 // A name may have these two characters, which XML has no way to write.
@@ -111,7 +106,7 @@ fn for_xml(text: Str) -> Text {
 // An arrowhead shows where the next child would begin, and which way they'd face.
 fn turtle(picture: Drawing) -> Html {
   end = picture.stretches.last()?.end else pen.home
-  (x, y) = coordinates(end.point)
+  Position { x, y } = position.of(end.point)
   "<path d='M0,-10 L6,6 L0,3 L-6,6 Z' transform='translate({x},{y}) rotate({end.heading})' fill='#245c2a'/>"
 }
 
@@ -124,9 +119,4 @@ fn caption(picture: Drawing) -> Html {
   }
 
   "<text x='{12 - half_width}' y='{26 - half_height}' font-size='16'>{words}</text>"
-}
-
-fn coordinates(point: Point) -> (Text, Text) {
-  scale = F64(pen.units_per_step)
-  ((F64(point.x) / scale).to_fixed(2), (F64(-point.y) / scale).to_fixed(2))
 }

@@ -1,5 +1,6 @@
 import ./client { Label, labels_in }
 import ./club
+import ./pen
 import ./program
 
 test "the picture shows each line, what's been hit and whose edit moved whom" {

@@ -76,8 +76,8 @@ fn score_words(score: Score) -> Text {
 
 fn pose_words(pose: Pose) -> Text { "{steps(pose.point.x)} {steps(pose.point.y)} {pose.heading}" }
 
-type Steps = Decimal(6)
+type Millionths = Decimal(6)
 
-fn steps(millionths: Int) -> Text { Steps.units(millionths).text().without_trailing_zeros() }
+fn steps(millionths: Int) -> Text { Millionths.units(millionths).text().without_trailing_zeros() }
 
 expect [0, -1, 100_000_000, -2_500_000].map(n => steps(n)) == ["0", "-0.000001", "100", "-2.5"]
