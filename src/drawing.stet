@@ -45,6 +45,9 @@ fn start_after(stretches: [Stretch]) -> Pose {
   stretches.last()?.end else pen.home
 }
 
+// Returns where a new stretch would begin.
+pub fn Drawing.end(self) -> Pose { start_after(@stretches) }
+
 fn trace(sheet: Page, owner: Name, take working: Program, start: Pose, moved_by: Name) -> Stretch {
   line = working.path.line_from(start)
   Stretch { owner, program: working, start, moved_by, end: line.end, hits: sheet.hits(line.points) }
@@ -71,12 +74,12 @@ pub fn Drawing.source_of(self, owner: Str) -> Text? {
 
 // Returns where a child's stretch begins, or where a new one would if they have none.
 pub fn Drawing.start_for(self, owner: Str) -> Pose {
-  if @place_of(owner) is some(place) { @stretches[place].start } else { start_after(@stretches) }
+  if @place_of(owner) is some(place) { @stretches[place].start } else { @end() }
 }
 
 // Returns where a child's stretch ends, or where a new one would begin if they have none.
 pub fn Drawing.end_for(self, owner: Str) -> Pose {
-  if @place_of(owner) is some(place) { @stretches[place].end } else { start_after(@stretches) }
+  if @place_of(owner) is some(place) { @stretches[place].end } else { @end() }
 }
 
 pub data Full {}
@@ -87,7 +90,7 @@ pub fn Drawing.append(edit self, owner: Name, take working: Program, moved_by: N
   proved require not @has_stretch(owner)
 
   if @stretches.size >= max_stretches { fail Full {} }
-  @stretches.push(trace(@page, owner, working, start_after(@stretches), moved_by))
+  @stretches.push(trace(@page, owner, working, @end(), moved_by))
 }
 
 // Gives a child's stretch a new program, and swings the later ones to follow it. Returns its place.

@@ -2,7 +2,6 @@
 import markup
 import ./drawing { Drawing, Stretch }
 import ./page { Mark, half_height, half_width }
-import ./pen
 import ./position { Position }
 import ./stacking { LabelBox }
 
@@ -105,7 +104,7 @@ fn for_xml(text: Str) -> Text {
 
 // An arrowhead shows where the next child would begin, and which way they'd face.
 fn turtle(picture: Drawing) -> Html {
-  end = picture.stretches.last()?.end else pen.home
+  end = picture.end()
   Position { x, y } = position.of(end.point)
   "<path d='M0,-10 L6,6 L0,3 L-6,6 Z' transform='translate({x},{y}) rotate({end.heading})' fill='#245c2a'/>"
 }
