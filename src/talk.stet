@@ -179,9 +179,15 @@ fn show(name: Str) -> Text {
   "ok {source}"
 }
 
+// Does long work on another thread, so that other children aren't kept waiting. The work is only
+// dropped if this connection is canceled or out of time. Then there's no reply, so it's aborted.
+fn compute_aside<R: Copy + Owned, E: Copy>(work: pure fn() -> R fails E) -> R {
+  cores.compute(work) else fail listener.EndReason.aborted
+}
+
 fn render_picture(edit connection: listener.Connection, picture: Frozen<Drawing>) -> Text {
   connection.reserve_memory(svg.memory_needed(picture))
-  cores.compute(() => "ok {svg.render(picture).text()}") else fail listener.EndReason.aborted
+  compute_aside(() => "ok {svg.render(picture).text()}")
 }
 
 // ## Trials
@@ -200,11 +206,10 @@ fn try_out(name: Name, edit trial: Trial?, source: Str) -> Text {
 
   working = program.compile(source) catch fault { return "error {fault}" }
   picture = database.state().picture()
-  computed = cores.compute(() => Trial(picture, name, working)) catch drawing.Full(_) {
+  tried = compute_aside(() => Trial(picture, name, working)) catch drawing.Full(_) {
     return full_reply
   }
 
-  tried = computed else fail listener.EndReason.aborted
   trial = tried
   tried_reply(tried)
 }
@@ -216,11 +221,11 @@ fn preview(edit connection: listener.Connection, name: Name, trial: Trial?) -> T
 
   tried = trial else return no_trial_reply
   picture = database.state().picture()
-  computed = cores.compute(() => Frozen.of(tried.drawn_on(picture, name))) catch drawing.Full(_) {
+  edited = compute_aside(() => Frozen.of(tried.drawn_on(picture, name))) catch drawing.Full(_) {
     return full_reply
   }
 
-  render_picture(edit connection, computed else fail listener.EndReason.aborted)
+  render_picture(edit connection, edited)
 }
 
 fn aim(name: Name, trial: Trial?, number: Str) -> Text {
@@ -229,8 +234,7 @@ fn aim(name: Name, trial: Trial?, number: Str) -> Text {
   picture = database.state().picture()
   star = wire.find_star(picture.page, number) else return "error missing no star has that number"
   from = if trial is some(tried) { tried.end_in(picture, name) } else { picture.end_for(name) }
-  advice =
-    cores.compute(() => aiming.aim(picture.page, from, star)) else fail listener.EndReason.aborted
+  advice = compute_aside(() => aiming.aim(picture.page, from, star))
   "ok {wire.advice_words(advice)}"
 }
 
