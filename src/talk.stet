@@ -140,8 +140,13 @@ fn read_request_line(edit connection: listener.Connection, edit watcher: Watcher
 const full_reply: Text = "error full the drawing already has {drawing.max_stretches} stretches"
 const no_trial_reply: Text = "error missing you have no trial, so try some commands first"
 
-// Returns the reply, which is only `ok` once the program is on disk. That ends any trial.
-fn draw(child: Child, edit trial: Trial?, source: Str, promised: Promise? = none) -> Text {
+fn draw(child: Child, edit trial: Trial?, source: Str) -> Text {
+  save_edit(child, edit trial, source, promised: none)
+}
+
+// Both `draw` and `keep` end here. Only `keep` has a promise, and an edit that would break it is
+// stale. Returns the reply, which is only `ok` once the program is on disk. That ends any trial.
+fn save_edit(child: Child, edit trial: Trial?, source: Str, promised: Promise?) -> Text {
   // **Not lost.** A child is told `ok` exactly when the store has confirmed their edit.
   claim (result == "ok") == (saved_state.Database.change returned _)
 
@@ -248,7 +253,7 @@ fn keep(child: Child, edit trial: Trial?) -> Text {
   claim if result == "ok" { state.State.draw returned _ }
 
   tried = trial else return no_trial_reply
-  draw(child, edit trial, tried.program.source, promised: tried.promise)
+  save_edit(child, edit trial, tried.program.source, promised: tried.promise)
 }
 
 // The listener calls this whenever a connection ends, unless handle_connection returned normally.

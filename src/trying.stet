@@ -74,6 +74,10 @@ pub data Promise {
   start: Pose,      // where their line was traced from, which takes less room than its points
 }
 
+// A trial can't be kept, because its promise no longer holds: trying it now would give another
+// reply, or its child's working program has changed, or some point of its line would differ.
+pub data Stale {}
+
 pub spec fn Promise.is_true_of(self, before: Drawing, after: Drawing, editor: Str) -> Bool {
   has_line = any stretch in after.stretches {
     stretch.owner == editor and stretch.spots() == stretch.program.path.spots_from(@start)
@@ -161,9 +165,6 @@ pub fn Trial.drawn_on(self, picture: Drawing, editor: Name) -> Drawing fails Ful
 pub fn Trial.end_in(self, picture: Drawing, editor: Name) -> Pose {
   @program.path.line_from(picture.start_for(editor)).end
 }
-
-// A trial would no longer do what its child was told.
-pub data Stale {}
 
 // An edit removes no stretch, and doesn't move the editor's own.
 pub spec fn is_edited_at(before: Drawing, after: Drawing, place: Size) -> Bool {
