@@ -29,7 +29,13 @@ pub type Club { tokens: config.Tokens }
 
 pub fn from_env() -> Club {
   tokens = config.tokens_from_env("TOKENS")
-  listed = listed_tokens()
+
+  // Without its comma, the next child's pair would pass for part of a token.
+  listed = listed_tokens() else fail settings.invalid(
+    "TOKENS",
+    "a pair has a second colon. Pairs are separated by commas, and only the JSON form can hold a token with a colon",
+  )
+
   if not tokens.names().all(name => is_name(name)) {
     fail settings.invalid("TOKENS", "each name has to be one word of up to {max_name_size} bytes")
   }
@@ -49,7 +55,8 @@ pub fn from_env() -> Club {
 }
 
 // config.Tokens only keeps hashes, so this reads TOKENS again, once the library has accepted it.
-fn listed_tokens() -> List<Text> {
+// Returns none if a pair has a second colon.
+fn listed_tokens() -> List<Text>? {
   secret = settings.secret("TOKENS") else panic("TOKENS is set")
   text = Str(secret.expose())
   if text.trim().starts_with("\{") {
@@ -57,15 +64,13 @@ fn listed_tokens() -> List<Text> {
     return names.keys()
   }
 
-  // Without its comma, the next child's pair would pass for part of a token.
-  text.split(',').map(pair => {
-    [_, token] = pair.split(':').list() else fail settings.invalid(
-      "TOKENS",
-      "a pair has a second colon. Pairs are separated by commas, and only the JSON form can hold a token with a colon",
-    )
+  var tokens = List<Text>()
+  for pair in text.split(',') {
+    [_, token] = pair.split(':').list() else return none
+    tokens.push(token)
+  }
 
-    Text(token)
-  })
+  tokens
 }
 
 // A child who has given their token. Only `sign_in` makes one. A change that's made by `author` is
