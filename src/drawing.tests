@@ -1,7 +1,7 @@
 fn drawing_after(edits: [(Name, Str)]) -> Drawing {
-  var picture = Drawing(page.meadow)
-  for (editor, source) in edits { _ = picture.draw(editor, program.compile(source)) }
-  picture
+  var drawing = Drawing(page.meadow)
+  for (editor, source) in edits { _ = drawing.draw(editor, program.compile(source)) }
+  drawing
 }
 
 // Lists each stretch's owner, its start in whole steps and who moved it.
@@ -37,10 +37,10 @@ test "an edit that ends in the same place moves nobody" {
 }
 
 test "a full drawing takes edits, but no new children" {
-  var picture = Drawing(page.meadow)
-  for i in 0..64 { _ = picture.draw("child-{i}", program.compile("forward 1")) }
-  expect picture.draw("late", program.compile("")) fails Full {}
-  expect picture.draw("child-63", program.compile("")) == 63
+  var drawing = Drawing(page.meadow)
+  for i in 0..64 { _ = drawing.draw("child-{i}", program.compile("forward 1")) }
+  expect drawing.draw("late", program.compile("")) fails Full {}
+  expect drawing.draw("child-63", program.compile("")) == 63
 }
 
 const winning: List<(Name, Str)> = [
@@ -53,16 +53,16 @@ const winning: List<(Name, Str)> = [
 ]
 
 test "the meadow can be won" {
-  picture = drawing_after(winning)
-  expect picture.stretches.map(stretch => stretch.hits) == [[0, 1], [1, 2], [2, 3, 4]]
-  expect picture.score() == Score { stars_hit: 5, stars: 5, ponds_hit: 0 }
-  expect picture.score().is_won()
+  drawing = drawing_after(winning)
+  expect drawing.stretches.map(stretch => stretch.hits) == [[0, 1], [1, 2], [2, 3, 4]]
+  expect drawing.score() == Score { stars_hit: 5, stars: 5, ponds_hit: 0 }
+  expect drawing.score().is_won()
 }
 
 test "an edit can swing the others off their stars and into a pond" {
-  picture = drawing_after(winning + [("ann", "forward 240 turn 90 forward 290 turn 90 forward 40")])
-  expect picture.stretches.map(stretch => stretch.hits) == [[0], [6], []]
-  expect picture.score() == Score { stars_hit: 1, stars: 5, ponds_hit: 1 }
+  drawing = drawing_after(winning + [("ann", "forward 240 turn 90 forward 290 turn 90 forward 40")])
+  expect drawing.stretches.map(stretch => stretch.hits) == [[0], [6], []]
+  expect drawing.score() == Score { stars_hit: 1, stars: 5, ponds_hit: 1 }
 }
 
 test "every star isn't enough if a pond is hit too" {

@@ -7,9 +7,9 @@ import ./pen { Path, Pose }
 pub data Piece { owner: Name, path: Frozen<Path>, start: Pose, moved_by: Name, hits: List<Size> }
 
 // Returns what a complete redraw shows.
-pub fn of(picture: Drawing) -> List<Piece> {
-  claim result.size == picture.stretches.size
-  claim every place, stretch in picture.stretches {
+pub fn of(drawing: Drawing) -> List<Piece> {
+  claim result.size == drawing.stretches.size
+  claim every place, stretch in drawing.stretches {
     result[place].owner == stretch.owner
       and result[place].path == stretch.program.path
       and result[place].start == stretch.start
@@ -17,7 +17,7 @@ pub fn of(picture: Drawing) -> List<Piece> {
       and result[place].hits == stretch.hits
   }
 
-  picture.stretches.map(stretch => Piece {
+  drawing.stretches.map(stretch => Piece {
     owner: stretch.owner,
     path: stretch.program.path,
     start: stretch.start,

@@ -3,10 +3,10 @@ import ./program
 
 // Makes these edits, and returns the kind and place of each update for a client that saw none of
 // them.
-fn updates_for(edit picture: Drawing, edits: [(Name, Str)]) -> Text {
-  seen = of(picture)
-  for (editor, source) in edits { _ = picture.draw(editor, program.compile(source)) }
-  names = updates(seen, of(picture)).map(update => match update {
+fn updates_for(edit drawing: Drawing, edits: [(Name, Str)]) -> Text {
+  seen = of(drawing)
+  for (editor, source) in edits { _ = drawing.draw(editor, program.compile(source)) }
+  names = updates(seen, of(drawing)).map(update => match update {
     :stretch(place, _, _, _, _) => "stretch {place}"
     :move(place, _, moved_by) => "move {place} by {moved_by}"
     :hits(place, hits) => "hits {place} {hits}"
@@ -16,17 +16,17 @@ fn updates_for(edit picture: Drawing, edits: [(Name, Str)]) -> Text {
 }
 
 test "only what has changed is sent" {
-  var picture = Drawing(page.meadow)
-  expect updates_for(edit picture, [("ann", "forward 100"), ("bo", "forward 50"), ("cy", "")])
+  var drawing = Drawing(page.meadow)
+  expect updates_for(edit drawing, [("ann", "forward 100"), ("bo", "forward 50"), ("cy", "")])
     == "stretch 0, stretch 1, hits 1 [0], stretch 2"
-  expect updates_for(edit picture, [("ann", "repeat 1 [forward 100]")]) == ""
-  expect updates_for(edit picture, [("ann", "forward 50 forward 50")]) == "stretch 0"
-  expect updates_for(edit picture, [("ann", "forward 10")])
+  expect updates_for(edit drawing, [("ann", "repeat 1 [forward 100]")]) == ""
+  expect updates_for(edit drawing, [("ann", "forward 50 forward 50")]) == "stretch 0"
+  expect updates_for(edit drawing, [("ann", "forward 10")])
     == "stretch 0, move 1 by ann, hits 1 [], move 2 by ann"
 }
 
 test "a client that misses a swing and its undoing still learns whose edit it was" {
-  var picture = Drawing(page.meadow)
-  _ = updates_for(edit picture, [("ann", "forward 1"), ("bo", "forward 1")])
-  expect updates_for(edit picture, [("ann", "turn 5"), ("ann", "forward 1")]) == "move 1 by ann"
+  var drawing = Drawing(page.meadow)
+  _ = updates_for(edit drawing, [("ann", "forward 1"), ("bo", "forward 1")])
+  expect updates_for(edit drawing, [("ann", "turn 5"), ("ann", "forward 1")]) == "move 1 by ann"
 }

@@ -64,8 +64,8 @@ pub State is saved_state.Stored {
 spec fn State.shown(self) -> Frozen<Drawing>? { @traced.row(only_row) }
 
 // Whether the saved rows have each of this drawing's stretches, and nothing else.
-spec fn State.is_saved_as(self, picture: Drawing) -> Bool {
-  has_each = every place, stretch in picture.stretches {
+spec fn State.is_saved_as(self, drawing: Drawing) -> Bool {
+  has_each = every place, stretch in drawing.stretches {
     @programs.row(stretch.owner) is some(saved)
       and saved.place == place
       and saved.source == stretch.program.source
@@ -74,7 +74,7 @@ spec fn State.is_saved_as(self, picture: Drawing) -> Bool {
 
   has_no_others = every name: Name {
     if @programs.row(name) is some(saved) {
-      0 <= saved.place < picture.stretches.size and picture.stretches[saved.place].owner == name
+      0 <= saved.place < drawing.stretches.size and drawing.stretches[saved.place].owner == name
     } else {
       @moves.row(name) is none
     }
@@ -84,11 +84,11 @@ spec fn State.is_saved_as(self, picture: Drawing) -> Bool {
 }
 
 spec fn State.shows_what_is_saved(self) -> Bool {
-  @shown() is some(picture) and @is_saved_as(picture)
+  @shown() is some(drawing) and @is_saved_as(drawing)
 }
 
 spec fn State.holds_a_drawing(self) -> Bool {
-  any picture: Drawing { @is_saved_as(picture) }
+  any drawing: Drawing { @is_saved_as(drawing) }
 }
 
 // Every change keeps this true, as the rules show. It isn't checked as the server runs.
@@ -120,7 +120,7 @@ pub fn State.redraw(edit self, sheet: Page) {
 
   // **Back as it was.** Rows that some drawing was saved as always give a drawing that agrees with
   // them, and by `rows_give_one_drawing` that's the same one, unless the page is new.
-  claim if succeeds { @shown() is some(picture) and picture.page == sheet }
+  claim if succeeds { @shown() is some(drawing) and drawing.page == sheet }
   claim if (old self).holds_a_drawing() { succeeds and @shows_what_is_saved() }
 
   rows = @programs.all().to_list().sorted_by(((_, saved)) => saved.place)
@@ -130,10 +130,10 @@ pub fn State.redraw(edit self, sheet: Page) {
     rows_are_in_order(self, earlier, rows)
   }
 
-  var picture = Drawing(sheet)
+  var drawing = Drawing(sheet)
   for i, (owner, saved) in rows {
-    invariant picture.page == sheet and picture.stretches.size == i
-    invariant every place, stretch in picture.stretches {
+    invariant drawing.page == sheet and drawing.stretches.size == i
+    invariant every place, stretch in drawing.stretches {
       stretch.owner == rows[place].0
         and stretch.program.source == rows[place].1.source
         and stretch.moved_by == (@moves.row(stretch.owner)?.moved_by else stretch.owner)
@@ -142,13 +142,13 @@ pub fn State.redraw(edit self, sheet: Page) {
     moved_by = @moves.get(owner)?.moved_by else owner
 
     // allow(slow-guard): this runs once, for a club's worth of rows
-    picture.append(owner, program.compile(saved.source), moved_by)
+    drawing.append(owner, program.compile(saved.source), moved_by)
   }
 
-  @traced.put(only_row, Frozen.of(picture))
+  @traced.put(only_row, Frozen.of(drawing))
 }
 
-pub fn State.picture(self) -> Frozen<Drawing> {
+pub fn State.drawing(self) -> Frozen<Drawing> {
   claim @shown() == result
 
   @traced.get(only_row) else panic("the drawing is traced at startup")
@@ -196,7 +196,7 @@ pub fn State.draw(edit self, tx: saved_state.Tx, source: Str, promised: Promise?
   claim if (old self).shows_what_is_saved() { @shows_what_is_saved() }
 
   editor = Name.of(tx.user_id) else panic("an edit is made for a child who has signed in")
-  before = @picture()
+  before = @drawing()
   var after = copy before.value
   place = after.draw(editor, program.compile(source))
   if promised is some(promise) and not promise.is_met(before, after, place) { fail Stale {} }

@@ -14,7 +14,7 @@ test "the saved rows give back the drawing that the edits made" (edits: List<Edi
 
     var restarted = copy state
     restarted.redraw(page.meadow)
-    expect restarted.picture() == state.picture()
+    expect restarted.drawing() == state.drawing()
   }
 }
 

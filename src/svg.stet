@@ -8,26 +8,26 @@ import ./stacking { LabelBox }
 // Generously more than it takes to build one point of a line.
 const memory_per_point = 128
 
-pub fn memory_needed(picture: Drawing) -> Int {
-  memory_per_point * picture.stretches.sum(stretch => stretch.program.path.strokes.size + 1)
+pub fn memory_needed(drawing: Drawing) -> Int {
+  memory_per_point * drawing.stretches.sum(stretch => stretch.program.path.strokes.size + 1)
 }
 
 // Returns an SVG file that's all on one line.
-pub fn render(picture: Drawing) -> Html {
+pub fn render(drawing: Drawing) -> Html {
   var ponds = List<Html>(), stars = List<Html>(), lines = List<Html>(), labels = List<Html>()
 
   // Where marks overlap, a pond goes over a star, and otherwise the smaller goes on top.
-  marks = picture.page.marks
+  marks = drawing.page.marks
   for i in List.filled_by(marks.size, i => i).sorted_by(i => -marks[i].radius) {
     mark = marks[i]
     match mark.kind {
-      :pond => ponds.push(pond(mark, picture.is_hit(i)))
-      :star => stars.push(star(mark, picture.is_hit(i)))
+      :pond => ponds.push(pond(mark, drawing.is_hit(i)))
+      :star => stars.push(star(mark, drawing.is_hit(i)))
     }
   }
 
-  boxes = stacking.stacked(picture.stretches.map(stretch => box_beside_dot(stretch)))
-  for place, stretch in picture.stretches {
+  boxes = stacking.stacked(drawing.stretches.map(stretch => box_beside_dot(stretch)))
+  for place, stretch in drawing.stretches {
     color = "hsl({(place * 137 + 330) % 360},70%,38%)"  // Neighbors get very different hues.
     lines.push(line(stretch, color))
     labels.push(label(stretch, boxes[place], color))
@@ -37,7 +37,7 @@ pub fn render(picture: Drawing) -> Html {
   (width, height) = (2 * half_width, 2 * half_height)
   paper: Html =
     "<rect x='{-half_width}' y='{-half_height}' width='{width}' height='{height}' fill='#f3f8e6'/>"
-  content: Html = "{paper}{stars}{ponds}{lines}{labels}{turtle(picture)}{caption(picture)}"
+  content: Html = "{paper}{stars}{ponds}{lines}{labels}{turtle(drawing)}{caption(drawing)}"
   "<svg xmlns='http://www.w3.org/2000/svg' viewBox='{corner} {width} {height}' font-family='sans-serif'>{content}</svg>"
 }
 
@@ -103,14 +103,14 @@ fn for_xml(text: Str) -> Text {
 }
 
 // An arrowhead shows where the next child would begin, and which way they'd face.
-fn turtle(picture: Drawing) -> Html {
-  end = picture.end()
+fn turtle(drawing: Drawing) -> Html {
+  end = drawing.end()
   Position { x, y } = position.of(end.point)
   "<path d='M0,-10 L6,6 L0,3 L-6,6 Z' transform='translate({x},{y}) rotate({end.heading})' fill='#245c2a'/>"
 }
 
-fn caption(picture: Drawing) -> Html {
-  score = picture.score()
+fn caption(drawing: Drawing) -> Html {
+  score = drawing.score()
   words = if score.is_won() {
     "Every star, and no ponds. You did it!"
   } else {

@@ -4,12 +4,12 @@ import ./pen
 import ./program
 
 test "the picture shows each line, what's been hit and whose edit moved whom" {
-  var picture = Drawing(page.parse("star 0 10 2\nstar 50 50 2\npond 5 20 1"))
+  var drawing = Drawing(page.parse("star 0 10 2\nstar 50 50 2\npond 5 20 1"))
   for (editor, source) in [("ann", ""), ("<bo>", "turn 90 forward 5"), ("ann", "forward 20")] {
-    _ = picture.draw(editor, program.compile(source))
+    _ = drawing.draw(editor, program.compile(source))
   }
 
-  text = render(picture).text()
+  text = render(drawing).text()
   expect not text.contains("\n")
   expect text.contains("points='0.00,-20.00 5.00,-20.00'")
   expect text.contains(">ann</text>") and text.contains(">&lt;bo&gt; (moved by ann)</text>")
@@ -51,12 +51,12 @@ test "no star is painted over any of a pond, or all of another star" (discs: [Di
 
 // The name is on its own stretch, and on one that it has moved.
 fn picture_with(name: club.Name) -> Text {
-  var picture = Drawing(page.Page { marks: [] })
+  var drawing = Drawing(page.Page { marks: [] })
   for (editor, source) in [(name[..], ""), ("bo", ""), (name[..], "turn 1")] {
-    _ = picture.draw(editor, program.compile(source))
+    _ = drawing.draw(editor, program.compile(source))
   }
 
-  render(picture).text()
+  render(drawing).text()
 }
 
 expect not picture_with("ann\u{ffff}").contains("\u{ffff}")
@@ -85,17 +85,17 @@ type Hop { child: Int where 0 <= it < 8, heading: pen.Heading, length: Int where
 test "each label is at the first place, going down, that's clear of the earlier ones" (
   hops: [Hop],
 ) {
-  var picture = Drawing(page.Page { marks: [] })
+  var drawing = Drawing(page.Page { marks: [] })
   for hop in hops {
     source = "face {hop.heading} forward {hop.length}"
-    _ = picture.draw(children[hop.child], program.compile(source))
+    _ = drawing.draw(children[hop.child], program.compile(source))
   }
 
-  text = render(picture).text()
+  text = render(drawing).text()
   (labels, dots) = (labels_in(text), text.split_text("<circle").list()[1..])
-  expect labels.size == picture.stretches.size == dots.size
+  expect labels.size == drawing.stretches.size == dots.size
   for i, shown in labels {
-    stretch = picture.stretches[i]
+    stretch = drawing.stretches[i]
     (x, y) = (client.hundredths(dots[i], "cx"), client.hundredths(dots[i], "cy"))
     expect (x * 10_000 - stretch.start.point.x).abs() <= 5_000
     expect (y * 10_000 + stretch.start.point.y).abs() <= 5_000

@@ -8,7 +8,7 @@ import server/saved_state
 import server/slots
 import ./aiming
 import ./club { Child, Club, Name }
-import ./drawing { Drawing }
+import ./drawing { Drawing, Full }
 import ./program { Fault }
 import ./state { database }
 import ./svg
@@ -122,7 +122,7 @@ fn serve_child(edit connection: listener.Connection, child: Child) {
         watcher = watching.start(edit connection)
         continue
       }
-      some(:picture) => render_picture(edit connection, database.state().picture())
+      some(:picture) => picture_reply(edit connection, database.state().drawing())
       some(:bye) => return connection.send("ok\n")
       none => "error request expected draw COMMANDS, try COMMANDS, preview, aim STAR, keep, show, watch, picture or bye"
     }
@@ -159,7 +159,7 @@ fn save_edit(child: Child, edit trial: Trial?, source: Str, promised: Promise?) 
   database.change(child.author, (state, tx) => state.draw(tx, source, promised)) catch e {
     return match e {
       Fault(fault) => "error {fault}"
-      drawing.Full(_) => full_reply
+      Full(_) => full_reply
       trying.Stale(_) => "error stale the drawing has changed, so try again"
       error.Error(failure) => report_failed_save(failure)
     }
@@ -179,8 +179,8 @@ fn report_failed_save(failure: error.Error) -> Text {
 }
 
 fn show(name: Str) -> Text {
-  picture = database.state().picture()
-  source = picture.source_of(name) else return "error missing nobody of that name has a stretch"
+  drawing = database.state().drawing()
+  source = drawing.source_of(name) else return "error missing nobody of that name has a stretch"
   "ok {source}"
 }
 
@@ -190,9 +190,9 @@ fn compute_aside<R: Copy + Owned, E: Copy>(work: pure fn() -> R fails E) -> R {
   cores.compute(work) else fail listener.EndReason.aborted
 }
 
-fn render_picture(edit connection: listener.Connection, picture: Frozen<Drawing>) -> Text {
-  connection.reserve_memory(svg.memory_needed(picture))
-  compute_aside(() => "ok {svg.render(picture).text()}")
+fn picture_reply(edit connection: listener.Connection, drawing: Frozen<Drawing>) -> Text {
+  connection.reserve_memory(svg.memory_needed(drawing))
+  compute_aside(() => "ok {svg.render(drawing).text()}")
 }
 
 // ## Trials
@@ -210,11 +210,8 @@ fn try_out(name: Name, edit trial: Trial?, source: Str) -> Text {
   }
 
   working = program.compile(source) catch fault { return "error {fault}" }
-  picture = database.state().picture()
-  tried = compute_aside(() => Trial(picture, name, working)) catch drawing.Full(_) {
-    return full_reply
-  }
-
+  drawing = database.state().drawing()
+  tried = compute_aside(() => Trial(drawing, name, working)) catch Full(_) { return full_reply }
   trial = tried
   tried_reply(tried)
 }
@@ -225,21 +222,21 @@ fn preview(edit connection: listener.Connection, name: Name, trial: Trial?) -> T
   claim never uses saved_state.Store except [saved_state.Database.state]
 
   tried = trial else return no_trial_reply
-  picture = database.state().picture()
-  edited = compute_aside(() => Frozen.of(tried.drawn_on(picture, name))) catch drawing.Full(_) {
+  drawing = database.state().drawing()
+  edited = compute_aside(() => Frozen.of(tried.drawn_on(drawing, name))) catch Full(_) {
     return full_reply
   }
 
-  render_picture(edit connection, edited)
+  picture_reply(edit connection, edited)
 }
 
 fn aim(name: Name, trial: Trial?, number: Str) -> Text {
   claim never uses saved_state.Store except [saved_state.Database.state]
 
-  picture = database.state().picture()
-  star = wire.find_star(picture.page, number) else return "error missing no star has that number"
-  from = if trial is some(tried) { tried.end_in(picture, name) } else { picture.end_for(name) }
-  advice = compute_aside(() => aiming.aim(picture.page, from, star))
+  drawing = database.state().drawing()
+  star = wire.find_star(drawing.page, number) else return "error missing no star has that number"
+  from = if trial is some(tried) { tried.end_in(drawing, name) } else { drawing.end_for(name) }
+  advice = compute_aside(() => aiming.aim(drawing.page, from, star))
   "ok {wire.advice_words(advice)}"
 }
 

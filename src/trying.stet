@@ -129,41 +129,41 @@ pub fn Promise.is_met(self, before: Drawing, after: Drawing, place: Size) -> Boo
 // A program, and what it would have done when it was tried.
 pub type Trial { pub readonly program: Program, pub readonly promise: Promise }
 
-pub fn Trial.new(picture: Drawing, editor: Name, take working: Program) -> Trial fails Full {
-  claim succeeds == picture.has_room_for(editor)
+pub fn Trial.new(drawing: Drawing, editor: Name, take working: Program) -> Trial fails Full {
+  claim succeeds == drawing.has_room_for(editor)
 
   // **A true trial.** Its promise is true of the edit that `draw` would make.
   claim if succeeds {
     result.program == old working and any edited: Drawing {
-      edited.is_edit_of(picture, editor, result.program.source)
-        and result.promise.is_true_of(picture, edited, editor)
+      edited.is_edit_of(drawing, editor, result.program.source)
+        and result.promise.is_true_of(drawing, edited, editor)
     }
   }
 
-  var after = copy picture
+  var after = copy drawing
   place = after.draw(editor, working)
   promise = Promise {
-    outcome: outcome_of(picture, after, place),
-    replaces: picture.source_of(editor),
+    outcome: outcome_of(drawing, after, place),
+    replaces: drawing.source_of(editor),
     start: after.stretches[place].start,
   }
 
   Trial { program: working, promise }
 }
 
-// Returns the drawing that this trial would make of `picture`.
-pub fn Trial.drawn_on(self, picture: Drawing, editor: Name) -> Drawing fails Full {
-  claim succeeds == picture.has_room_for(editor)
-  claim if succeeds { result.is_edit_of(picture, editor, @program.source) }
+// Returns the drawing that this trial would make of `drawing`.
+pub fn Trial.drawn_on(self, drawing: Drawing, editor: Name) -> Drawing fails Full {
+  claim succeeds == drawing.has_room_for(editor)
+  claim if succeeds { result.is_edit_of(drawing, editor, @program.source) }
 
-  var after = copy picture
+  var after = copy drawing
   _ = after.draw(editor, @program)
   after
 }
 
-// Returns where this trial would end in `picture`, which may have changed since it was tried.
-pub fn Trial.end_in(self, picture: Drawing, editor: Name) -> Pose {
-  @program.path.line_from(picture.start_for(editor)).end
+// Returns where this trial would end in `drawing`, which may have changed since it was tried.
+pub fn Trial.end_in(self, drawing: Drawing, editor: Name) -> Pose {
+  @program.path.line_from(drawing.start_for(editor)).end
 }
 
 // An edit removes no stretch, and doesn't move the editor's own.

@@ -2,9 +2,9 @@ import ./wire
 
 // Returns what a child is told of a trial, once these edits have been made on the meadow.
 fn tried(edits: [(Name, Str)], editor: Name, source: Str) -> Text {
-  var picture = Drawing(page.meadow)
-  for (owner, commands) in edits { _ = picture.draw(owner, program.compile(commands)) }
-  wire.outcome_words(Trial(picture, editor, program.compile(source)).promise.outcome)
+  var drawing = Drawing(page.meadow)
+  for (owner, commands) in edits { _ = drawing.draw(owner, program.compile(commands)) }
+  wire.outcome_words(Trial(drawing, editor, program.compile(source)).promise.outcome)
 }
 
 // Bo and Cy both touch the first star.

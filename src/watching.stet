@@ -12,10 +12,10 @@ pub type Watcher { seen: List<Piece> }
 
 // Sends a complete redraw.
 pub fn start(edit connection: listener.Connection) -> Watcher {
-  picture = database.state().picture()
-  connection.send(wire.page_lines(picture.page))
+  drawing = database.state().drawing()
+  connection.send(wire.page_lines(drawing.page))
   var watcher = Watcher { seen: [] }
-  watcher.send_batch(edit connection, picture)
+  watcher.send_batch(edit connection, drawing)
   watcher
 }
 
@@ -26,10 +26,10 @@ pub fn Watcher.read_line(
   max_size: Int,
 ) -> List<u8> {
   loop {
-    picture = database.state().picture()
-    if @is_behind(picture) { @send_batch(edit connection, picture) }
+    drawing = database.state().drawing()
+    if @is_behind(drawing) { @send_batch(edit connection, drawing) }
 
-    news = database.watch(state => @is_behind(state.picture())) catch e {
+    news = database.watch(state => @is_behind(state.drawing())) catch e {
       Log.line("can't watch the drawing: {e}")
       fail listener.EndReason.aborted
     }
@@ -39,20 +39,20 @@ pub fn Watcher.read_line(
   }
 }
 
-fn Watcher.is_behind(self, picture: Drawing) -> Bool { mirror.of(picture) != @seen }
+fn Watcher.is_behind(self, drawing: Drawing) -> Bool { mirror.of(drawing) != @seen }
 
-fn Watcher.send_batch(edit self, edit connection: listener.Connection, picture: Drawing) {
+fn Watcher.send_batch(edit self, edit connection: listener.Connection, drawing: Drawing) {
   // The updates are worked out from what the client last got, and what it gets is remembered.
-  claim before mirror.updates(from, to) { from == old @seen and to == mirror.of(picture) }
-  claim if succeeds { @seen == mirror.of(picture) }
+  claim before mirror.updates(from, to) { from == old @seen and to == mirror.of(drawing) }
+  claim if succeeds { @seen == mirror.of(drawing) }
 
-  now = mirror.of(picture)
+  now = mirror.of(drawing)
   var lines = ""
   for update in mirror.updates(@seen, now) {
     lines.add(wire.update_line(update))
     if lines.size >= send_size { connection.send(replace(edit lines, "")) }
   }
 
-  connection.send(lines + wire.score_line(picture.score()))
+  connection.send(lines + wire.score_line(drawing.score()))
   @seen = now
 }
