@@ -1,8 +1,4 @@
-fn drawing_after(edits: [(Name, Str)]) -> Drawing {
-  var drawing = Drawing(page.meadow)
-  for (editor, source) in edits { _ = drawing.draw(editor, program.compile(source)) }
-  drawing
-}
+import ./edits { drawing_after }
 
 // Lists each stretch's owner, its start in whole steps and who moved it.
 fn Drawing.summary(self) -> Text {
@@ -14,7 +10,7 @@ fn Drawing.summary(self) -> Text {
   lines.join(", ")
 }
 
-const three: List<(Name, Str)> = [
+const three: List<(Name, Text)> = [
   ("cy", "forward 10"),
   ("ann", "forward 5 turn 90"),
   ("bo", "forward 1"),
@@ -37,13 +33,12 @@ test "an edit that ends in the same place moves nobody" {
 }
 
 test "a full drawing takes edits, but no new children" {
-  var drawing = Drawing(page.meadow)
-  for i in 0..64 { _ = drawing.draw("child-{i}", program.compile("forward 1")) }
+  var drawing = drawing_after(List.filled_by(64, i => ("child-{i}", "forward 1")))
   expect drawing.draw("late", program.compile("")) fails Full {}
   expect drawing.draw("child-63", program.compile("")) == 63
 }
 
-const winning: List<(Name, Str)> = [
+const winning: List<(Name, Text)> = [
   ("ann", "forward 240 turn 90 forward 250 turn 90 forward 40"),
   (
     "bo",

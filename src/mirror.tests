@@ -1,11 +1,11 @@
+import ./edits { drawing_after, make_edits }
 import ./page
-import ./program
 
 // Makes these edits, and returns the kind and place of each update for a client that saw none of
 // them.
-fn updates_for(edit drawing: Drawing, edits: [(Name, Str)]) -> Text {
+fn updates_for(edit drawing: Drawing, edits: [(Name, Text)]) -> Text {
   seen = of(drawing)
-  for (editor, source) in edits { _ = drawing.draw(editor, program.compile(source)) }
+  make_edits(edit drawing, edits)
   names = updates(seen, of(drawing)).map(update => match update {
     :stretch(place, _, _, _, _) => "stretch {place}"
     :move(place, _, moved_by) => "move {place} by {moved_by}"
@@ -26,7 +26,6 @@ test "only what has changed is sent" {
 }
 
 test "a client that misses a swing and its undoing still learns whose edit it was" {
-  var drawing = Drawing(page.meadow)
-  _ = updates_for(edit drawing, [("ann", "forward 1"), ("bo", "forward 1")])
+  var drawing = drawing_after([("ann", "forward 1"), ("bo", "forward 1")])
   expect updates_for(edit drawing, [("ann", "turn 5"), ("ann", "forward 1")]) == "move 1 by ann"
 }

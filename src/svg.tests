@@ -1,14 +1,12 @@
 import ./client { Label, labels_in }
 import ./club
+import ./edits { drawing_after }
 import ./pen
-import ./program
 
 test "the picture shows each line, what's been hit and whose edit moved whom" {
-  var drawing = Drawing(page.parse("star 0 10 2\nstar 50 50 2\npond 5 20 1"))
-  for (editor, source) in [("ann", ""), ("<bo>", "turn 90 forward 5"), ("ann", "forward 20")] {
-    _ = drawing.draw(editor, program.compile(source))
-  }
-
+  sheet = page.parse("star 0 10 2\nstar 50 50 2\npond 5 20 1")
+  drawing =
+    drawing_after([("ann", ""), ("<bo>", "turn 90 forward 5"), ("ann", "forward 20")], sheet)
   text = render(drawing).text()
   expect not text.contains("\n")
   expect text.contains("points='0.00,-20.00 5.00,-20.00'")
@@ -49,14 +47,11 @@ test "no star is painted over any of a pond, or all of another star" (discs: [Di
   }
 }
 
+const blank_page: page.Page = page.Page { marks: [] }
+
 // The name is on its own stretch, and on one that it has moved.
 fn picture_with(name: club.Name) -> Text {
-  var drawing = Drawing(page.Page { marks: [] })
-  for (editor, source) in [(name[..], ""), ("bo", ""), (name[..], "turn 1")] {
-    _ = drawing.draw(editor, program.compile(source))
-  }
-
-  render(drawing).text()
+  render(drawing_after([(name, ""), ("bo", ""), (name, "turn 1")], blank_page)).text()
 }
 
 expect not picture_with("ann\u{ffff}").contains("\u{ffff}")
@@ -85,11 +80,10 @@ type Hop { child: Int where 0 <= it < 8, heading: pen.Heading, length: Int where
 test "each label is at the first place, going down, that's clear of the earlier ones" (
   hops: [Hop],
 ) {
-  var drawing = Drawing(page.Page { marks: [] })
-  for hop in hops {
-    source = "face {hop.heading} forward {hop.length}"
-    _ = drawing.draw(children[hop.child], program.compile(source))
-  }
+  drawing = drawing_after(
+    hops.map(hop => (children[hop.child], "face {hop.heading} forward {hop.length}")),
+    blank_page,
+  )
 
   text = render(drawing).text()
   (labels, dots) = (labels_in(text), text.split_text("<circle").list()[1..])

@@ -1,14 +1,17 @@
+import ./edits { drawing_after }
 import ./wire
 
 // Returns what a child is told of a trial, once these edits have been made on the meadow.
-fn tried(edits: [(Name, Str)], editor: Name, source: Str) -> Text {
-  var drawing = Drawing(page.meadow)
-  for (owner, commands) in edits { _ = drawing.draw(owner, program.compile(commands)) }
-  wire.outcome_words(Trial(drawing, editor, program.compile(source)).promise.outcome)
+fn tried(edits: [(Name, Text)], editor: Name, source: Str) -> Text {
+  wire.outcome_words(Trial(drawing_after(edits), editor, program.compile(source)).promise.outcome)
 }
 
 // Bo and Cy both touch the first star.
-const three: List<(Name, Str)> = [("ann", "forward 100"), ("bo", "forward 50"), ("cy", "forward 5")]
+const three: List<(Name, Text)> = [
+  ("ann", "forward 100"),
+  ("bo", "forward 50"),
+  ("cy", "forward 5"),
+]
 
 test "a mark that's lost is put down to the first stretch that touches it now" {
   expect tried(three, "ann", "forward 10") == "score 0 5 0 playing; end 0 10 0; moves 2; -star 1 bo"
