@@ -1,7 +1,7 @@
-import ./client { Label, labels_in }
 import ./club
 import ./edits { drawing_after }
 import ./pen
+import ./svg_reader { Label, hundredths, labels_in }
 
 test "the picture shows each line, what's been hit and whose edit moved whom" {
   sheet = page.parse("star 0 10 2\nstar 50 50 2\npond 5 20 1")
@@ -90,7 +90,7 @@ test "each label is at the first place, going down, that's clear of the earlier 
   expect labels.size == drawing.stretches.size == dots.size
   for i, shown in labels {
     stretch = drawing.stretches[i]
-    (x, y) = (client.hundredths(dots[i], "cx"), client.hundredths(dots[i], "cy"))
+    (x, y) = (hundredths(dots[i], "cx"), hundredths(dots[i], "cy"))
     expect (x * 10_000 - stretch.start.point.x).abs() <= 5_000
     expect (y * 10_000 + stretch.start.point.y).abs() <= 5_000
 

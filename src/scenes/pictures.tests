@@ -1,6 +1,6 @@
 // The dots, labels and caption of `picture` and `preview`.
 import server/scenarios
-import ../client { Label, labels_in }
+import ../svg_reader { Label, labels_in }
 import ./steps { arrive, enroll, send, send_all, with_meadow, with_page }
 
 with scenarios
