@@ -7,35 +7,35 @@ fn written(direction: Direction) -> Text {
 
 // Returns each stroke's direction and length, and then the last direction. Or else it returns the
 // fault.
-fn outcome(source: Str) -> Text {
+fn path_or_fault(source: Str) -> Text {
   path = (compile(source) catch fault { return "{fault}" }).path
   strokes = path.strokes.map(stroke => "{written(stroke.direction)}:{stroke.length}")
   (strokes + [written(path.turn)]).join(" ")
 }
 
-expect outcome("") == "0"
-expect outcome("forward 10 turn 90 forward -1000 turn -135") == "0:10 90:-1000 315"
-expect outcome("Turn 725\tFORWARD 1000") == "5:1000 5"
-expect outcome("repeat 3 [forward 5 turn 120]") == "0:5 120:5 240:5 0"
+expect path_or_fault("") == "0"
+expect path_or_fault("forward 10 turn 90 forward -1000 turn -135") == "0:10 90:-1000 315"
+expect path_or_fault("Turn 725\tFORWARD 1000") == "5:1000 5"
+expect path_or_fault("repeat 3 [forward 5 turn 120]") == "0:5 120:5 240:5 0"
 
-expect outcome("repeat 2[repeat 2[forward 1 turn 10]turn 5]forward 2")
+expect path_or_fault("repeat 2[repeat 2[forward 1 turn 10]turn 5]forward 2")
   == "0:1 10:1 25:1 35:1 50:2 50"
 
-expect outcome("repeat 0 [ repeat 999999 [ forward 1 ] ] turn 1") == "1"
+expect path_or_fault("repeat 0 [ repeat 999999 [ forward 1 ] ] turn 1") == "1"
 
 test "the directions after a face are on the page, and the ones before it aren't" {
-  expect outcome("turn 37 forward 1 face 90 forward 2 turn -100 forward 3")
+  expect path_or_fault("turn 37 forward 1 face 90 forward 2 turn -100 forward 3")
     == "37:1 @90:2 @350:3 @350"
-  expect outcome("face 10 turn 5 face 20") == "@20"
-  expect outcome("repeat 2 [forward 1 face 30 turn 5]") == "0:1 @35:1 @35"
-  expect outcome("repeat 0 [face 30] forward 1") == "0:1 0"
+  expect path_or_fault("face 10 turn 5 face 20") == "@20"
+  expect path_or_fault("repeat 2 [forward 1 face 30 turn 5]") == "0:1 @35:1 @35"
+  expect path_or_fault("repeat 0 [face 30] forward 1") == "0:1 0"
 }
 
 test "face takes any number that turn does, and wraps round" {
-  expect outcome(each("face 90", "FACE -270", "Face\t+450")) == "@90"
-  expect outcome("face 360") == "@0"
-  expect outcome("face 9223372036854775807") == "@7"
-  expect outcome("face -9223372036854775808") == "@352"
+  expect path_or_fault(each("face 90", "FACE -270", "Face\t+450")) == "@90"
+  expect path_or_fault("face 360") == "@0"
+  expect path_or_fault("face 9223372036854775807") == "@7"
+  expect path_or_fault("face -9223372036854775808") == "@352"
 }
 
 test "a broken program is told where and why" {
@@ -60,16 +60,16 @@ test "a broken program is told where and why" {
     ("repeat 2 [ repeat 3 [ turn 1 ]", 10, "this [ has no ]"),
     ("turn 1 ] turn 2", 8, "this ] has no ["),
   ] {
-    expect outcome(source) == "broken at column {column}: {problem}"
+    expect path_or_fault(source) == "broken at column {column}: {problem}"
   }
 }
 
 test "a program can be as long as the limits, and no longer" {
-  expect outcome("turn 1".pad_end(4_000)) == "1"
+  expect path_or_fault("turn 1".pad_end(4_000)) == "1"
   expect compile("turn 1".pad_end(4_001)) fails :too_much_text
   expect compile("repeat 2500 [forward 1]").path.strokes.size == 2_500
   expect compile("repeat 2500 [forward 1] turn 1") fails :too_many_commands
-  expect outcome("repeat 2500 [face 1]") == "@1"
+  expect path_or_fault("repeat 2500 [face 1]") == "@1"
   expect compile("repeat 2500 [face 1] face 1") fails :too_many_commands
 }
 
@@ -79,7 +79,7 @@ test "a repeat of nothing can't keep the server busy" {
 }
 
 test "repeats can nest as deep as the text allows" {
-  expect outcome("repeat 1[".repeat(399) + "turn 7" + "]".repeat(399)) == "7"
+  expect path_or_fault("repeat 1[".repeat(399) + "turn 7" + "]".repeat(399)) == "7"
   expect compile("repeat 1[".repeat(444)) fails :broken(_, "this [ has no ]")
 }
 
