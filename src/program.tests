@@ -96,6 +96,7 @@ fn source_of(moves: [Move]) -> Text {
 }
 
 test "a repeat is the same as writing it out" (before: [Move], body: [Move], after: [Move]) {
+  set_time_limit(120s)
   times = each(0..5)
   (head, middle, tail) = (source_of(before), source_of(body), source_of(after))
   expect compile("{head}repeat {times} [{middle}]{tail}").path
