@@ -110,20 +110,12 @@ pub fn Drawing.draw(edit self, editor: Name, take working: Program) -> Size fail
       and @stretches[result].program == old working
   }
 
+  // **Own commands, and whose edit.** Everyone keeps their place, and everyone else keeps their
+  // program. The editor is named on just the stretches that have moved.
   claim if succeeds { @is_edit_of(old self, editor, (old working).source) }
 
-  // **Own commands.** Everyone keeps their place, and everyone else keeps their program.
-  claim every i, was in before {
-    @stretches[i].owner == was.owner
-      and (was.owner == editor or @stretches[i].program == was.program)
-  }
-
-  // **Whose edit.** The editor is named on just the stretches that have moved, which are later
-  // ones.
-  claim every i, was in before {
-    @stretches[i].moved_by == if @stretches[i].start == was.start { was.moved_by } else { editor }
-  }
-
+  // Only later stretches move. This follows from the claim above, but it's a step in the callers'
+  // proofs of `is_edited_at`, which take a long search without it.
   claim if succeeds {
     every i, was in before { i > result or @stretches[i].start == was.start }
   }

@@ -94,15 +94,8 @@ pub fn updates(seen: [Piece], now: [Piece]) -> List<Update> {
   // **Mirrors match.** A mirror that's updated in pieces is the same as a complete redraw.
   claim apply_all(seen, result) == now
 
-  // **Just a position.** A path that the client already holds isn't sent again.
-  claim every update in result {
-    if update is :stretch(place, owner, path, _, _) and place < seen.size {
-      seen[place].owner != owner or seen[place].path != path
-    }
-  }
-
-  // **Only news.** Nor is a position or a list of hits, so a stretch that nothing has changed gets
-  // no update.
+  // **Only news.** A path, a position or a list of hits that the client holds isn't sent again. So
+  // a stretch that has only moved gets just a position, and an unchanged one gets no update.
   claim every update in result { is_news(update, seen, now) }
 
   // Nothing is said twice. The stretches come in order, each with its hits last.

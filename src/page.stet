@@ -61,21 +61,10 @@ fn parse_mark(line: Str) -> Mark? {
 
 // Returns the position in `marks` of each one that the line through these points touches.
 pub fn Page.hits(self, points: [Point]) -> List<Size> {
-  claim every hit in result { hit < @marks.size }
-  claim every number, mark in @marks {
-    result.has(number) == any i in 1..points.size { mark.is_touched(points[i - 1], points[i]) }
-  }
-
   claim result == @marks_on(points.map(point => point.spot()))
 
   var found = List<Size>()
   for number, mark in @marks {
-    // Without this, the proof takes a long search.
-    invariant every n, other in @marks {
-      found.has(n)
-        == (n < number and any i in 1..points.size { other.is_touched(points[i - 1], points[i]) })
-    }
-
     if mark.is_touched_by_line(points) { found.push(number) }
   }
 
@@ -83,7 +72,6 @@ pub fn Page.hits(self, points: [Point]) -> List<Size> {
 }
 
 fn Mark.is_touched_by_line(self, points: [Point]) -> Bool {
-  claim result == any i in 1..points.size { @is_touched(points[i - 1], points[i]) }
   claim result == is_on(self, points.map(point => point.spot()))
 
   for i in 1..points.size {

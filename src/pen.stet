@@ -107,16 +107,8 @@ pub spec fn Path.leads(self, start: Pose, end: Pose) -> Bool {
 }
 
 pub fn Path.line_from(self, start: Pose) -> Line {
-  // **No gaps.** The line runs from the start, by one stroke at a time, to the end.
-  claim result.points.size == @strokes.size + 1
-  claim result.points[0] == start.point and result.points[@strokes.size] == result.end.point
-  claim every i in 0..@strokes.size {
-    result.points[i + 1] == @strokes[i].end_from(result.points[i], start.heading)
-  }
-
-  claim result.end.heading == @turn.degrees_from(start.heading).floor_mod(360)
-
-  // **Exact points.** They're the ones that a mirror works out for itself.
+  // **Exact points.** The line runs from the start to the end with no gaps. Its points and its last
+  // heading are the ones that a mirror works out for itself.
   claim result.points.map(point => point.spot()) == @spots_from(start)
   claim @leads(start, result.end)
 
