@@ -1,71 +1,12 @@
 # One Long Turtle Drawing
 
-A TCP server for a coding club's drawing. Each child owns a stretch of `forward`, `turn`, `face` and
-`repeat` commands, which starts where the previous child's ends, so every edit swings the rest. The
-club wins when the line passes through every star and touches no pond.
+This is a TCP server that lets a school coding club draw one long line together. Each child writes a
+short program of pen commands, which draws their *stretch* of the line. A stretch starts where the
+previous child's ends, so when one child edits theirs, all the later ones swing with it. The page has
+stars and ponds on it, and the club wins when the line passes through every star and touches no pond.
 
-## Run it
-Give each child a name of their own and a random token, such as one from `openssl rand -hex 16`. A
-token is one word of 16 to 1,000 bytes. Nothing limits how fast someone can guess, so don't make
-them up.
-
-    stet build
-    TOKENS=ann:ann-0123456789abcdef,bo:bo-0123456789abcdef tmp/main --listen 127.0.0.1:9000
-
-The `name:token` pairs are separated by commas, and the server won't start if one has a second colon.
-For a token with a colon, use the JSON form, as in `TOKENS='{"ann:0123456789abcdef":"ann"}'`.
-
-Programs are saved in `data/`, or in the folder that `DATA` names. Nothing is encrypted, so only
-listen on a network that you trust. For stars and ponds of your own, add `--page FILE`, with a file
-like [src/meadow.page](src/meadow.page). A carriage return, a line feed, or the two in that order each
-end one line of it.
-
-A child can play with `nc 127.0.0.1 9000`. Here Bo types the lines marked `>`, while Ann draws
-`forward 100` and then `forward 100 turn 60`:
-
-    > hello bo-0123456789abcdef
-    ok bo
-    > draw forward 50 repeat 2 [turn 90 forward 10]
-    ok
-    > watch
-    ok
-    page 800 600
-    star 1 0 150 15
-    …
-    stretch 1 0 0 0 ann ann 0 0:100
-    stretch 2 0 100 0 bo bo 180 0:50 90:10 180:10
-    hits 2 1
-    score 1 5 0 playing
-    stretch 1 0 0 0 ann ann 60 0:100
-    move 2 0 100 60 ann
-    hits 2
-    score 0 5 0 playing
-
-To save the picture:
-
-    printf 'hello bo-0123456789abcdef\npicture\nbye\n' | nc 127.0.0.1 9000 | grep -o '<svg.*' > club.svg
-
-Each stretch has a dot where it starts, and a label beside it. A label counts as a box that's 14 steps
-high, and 8 wide for each character. One that would overlap an earlier stretch's moves straight down,
-just far enough to clear them all. That width is an estimate, so wide letters can still run together,
-and a tall stack can run off the page.
-
-## Try it first
-A child can try, look and aim in private, and then keep the result. Here Ann has drawn `forward 100`,
-and Bo has drawn `forward 50` after her. Her first idea would swing him off a star and into a pond:
-
-    > try forward 100 turn 60 forward 50
-    ok score 0 5 1 playing; end 43.30125 125 60; moves 1; -star 1 bo; +pond 6 bo
-    > try forward 150
-    ok score 1 5 0 playing; end 0 150 0; moves 1
-    > aim 5
-    ok turn -99 forward 304
-    > try forward 150 turn -99 forward 304
-    ok score 2 5 0 playing; end -300.257152 102.444064 261; moves 1; +star 5 ann
-    > preview
-    ok <svg …
-    > keep
-    ok
+A club leader needs the next three sections. The rest is for someone who's writing a client, or
+changing the server.
 
 ## Pen commands
 The page is 800 by 600 steps, with y upward. The first stretch starts in its middle, at 0 0, facing up.
@@ -81,10 +22,156 @@ The page is 800 by 600 steps, with y upward. The first stretch starts in its mid
 goes on from that heading. So `face 90 forward 50` is a level road, which an earlier child's edit can
 slide but can't tilt.
 
+**A program goes on one line.** Each line is a request of its own. So if a child pastes a `draw` that
+has several lines, the first replaces their old program, and the rest are refused. There's no undo.
+
 Numbers are whole. A program can have 4,000 bytes and run 5,000 commands, where each time round a
 repeat counts as one too. A drawing has room for 64 stretches, and a page for 64 stars and ponds.
 
+## Run a session
+This example has two children, Ann and Bo, and you can follow it on one computer. You need `stet`,
+`openssl` and `nc`. Open each terminal in this project's folder.
+
+### 1. Start the server
+Build the server, make an empty folder for the club, and give each child a random *token*, which is
+their password. Nothing limits how fast someone can guess a token, so don't make them up.
+
+```sh
+stet build
+mkdir -m 700 run
+cd run
+openssl rand -hex 16 > ann.token
+openssl rand -hex 16 > bo.token
+```
+
+Write a page, with a line for each star and pond.
+
+```sh
+cat > club.page <<'END'
+# The numbers are x, y and the radius.
+star   0 150 15
+star 120 150 15
+pond  60 100 20
+END
+```
+
+Now start the server, and leave it running. It warns that it has no data yet and no backup, which is
+expected, and then prints `listening on` and its address.
+
+```sh
+TOKENS="ann:$(cat ann.token),bo:$(cat bo.token)" ../tmp/main --listen 127.0.0.1:9000 --page club.page
+```
+
+### 2. Sign in
+A child signs in by sending `hello` and their token. Ann does that in a second terminal, and is
+answered with `ok ann`.
+
+```sh
+(echo "hello $(cat run/ann.token)"; cat) | nc 127.0.0.1 9000
+```
+
+Bo does the same in a third terminal, and is answered with `ok bo`.
+
+```sh
+(echo "hello $(cat run/bo.token)"; cat) | nc 127.0.0.1 9000
+```
+
+### 3. Draw
+Below, Ann types what follows `ann>`, and Bo types what follows `bo>`. The other lines come from the
+server. Ann draws first, so hers is the first stretch.
+
+```text
+ann> draw forward 100
+ok
+```
+
+Bo goes on from there to the first star. Then he asks to watch, and is sent the whole drawing. Its last
+line says that the club has hit one of the two stars, and no ponds.
+
+```text
+bo> draw forward 50
+ok
+bo> watch
+ok
+page 800 600
+star 1 0 150 15
+star 2 120 150 15
+pond 3 60 100 20
+stretch 1 0 0 0 ann ann 0 0:100
+stretch 2 0 100 0 bo bo 0 0:50
+hits 2 1
+score 1 2 0 playing
+```
+
+Next Ann adds a turn. She has to type her whole program again, since `draw` replaces it.
+
+```text
+ann> draw forward 100 turn 90
+ok
+```
+
+That swings Bo off his star and into the pond. Without typing anything, he sees that Ann has moved him.
+
+```text
+stretch 1 0 0 0 ann ann 90 0:100
+move 2 0 100 90 ann
+hits 2 3
+score 0 2 1 playing
+```
+
+### 4. Try an edit first
+This time Ann uses `try`, which tells her what an edit would do without anyone else seeing it. She asks
+`aim` for the way to the second star, tries that too, and keeps the result.
+
+```text
+ann> try forward 150
+ok score 1 2 0 playing; end 0 150 0; moves 1; +star 1 ann; -pond 3 bo
+ann> aim 2
+ok turn 90 forward 120
+ann> try forward 150 turn 90 forward 120
+ok score 2 2 0 won; end 120 150 90; moves 1; +star 1 ann; +star 2 ann; -pond 3 bo
+ann> keep
+ok
+```
+
+Only now does Bo see a change, and the club has won.
+
+```text
+stretch 1 0 0 0 ann ann 90 0:150 90:120
+hits 1 1 2
+move 2 120 150 90 ann
+hits 2 2
+score 2 2 0 won
+```
+
+### 5. Save the picture
+Run this in a fourth terminal, and then open `run/club.svg` in a web browser.
+
+```sh
+printf 'hello %s\npicture\nbye\n' "$(cat run/ann.token)" | nc 127.0.0.1 9000 | grep -o '<svg.*' > run/club.svg
+```
+
+To finish, press Ctrl-C in the other three terminals. The drawing is already saved, and will be there
+when you next start the server in `run/`.
+
+## Set up your own club
+- **Children.** `TOKENS` has a `name:token` pair for each child, with commas between the pairs. A name
+  is one printable word of up to 40 bytes, a token is one word of 16 to 1,000 bytes, and no two children
+  can share either. A pair can't have a second colon, so for a token with a colon, use the JSON form,
+  `TOKENS='{"TOKEN":"NAME"}'`.
+- **The page.** Each line of the file is `star X Y RADIUS` or `pond X Y RADIUS`, in whole steps, and
+  there has to be a star. A comment runs from `#` to the end of its line. Only a carriage return, a line
+  feed, or the two in that order end a line. Without `--page`, the club draws on the built-in page,
+  [src/meadow.page](src/meadow.page).
+- **Mistakes.** The server won't start if `TOKENS` or the page has a mistake, and it says what's wrong.
+- **Saved work.** Programs are saved in `data/`, inside the folder where you start the server, or else
+  in the folder that `DATA` names. To begin a new drawing, use a new folder.
+- **Other computers.** In place of `127.0.0.1`, use your computer's address on the club's network. A
+  child can then run `nc ADDRESS 9000`, and type `hello` and their token. Nothing is encrypted, so only
+  listen on a network that you trust.
+
 ## The protocol
+### Requests
 A request is a line of UTF-8, and gets one line that begins with `ok` or with `error WORD`.
 
 | Request | Reply |
@@ -104,6 +191,7 @@ The error words are `hello`, `token`, `request`, `broken`, `overlong`, `full`, `
 `busy`, `unsaved` and `unsure`, and a reason for people follows. An error changes nothing, except that
 after `unsure` the program may have been saved.
 
+### Trials
 Your *trial* is the last `try` that got `ok` on this connection. It's never saved, and it ends when
 the connection closes, or its `draw` or `keep` gets `ok`. With no trial, `preview` and `keep` get
 `error missing`. A trial is *stale* while any of these holds:
@@ -122,6 +210,10 @@ would begin. Of all whole T from -179 to 180 and D from 0 to 1000, it gives the 
 the star's center. Ties go to the smaller D, then the smaller turn, then a right turn. It adds
 `; pond N` for each pond that the stroke would touch, in order of number, and then `; misses` if it
 wouldn't touch the star. Anything but a star's number, as `watch` writes it, gets `error missing`.
+
+### Updates
+A *mirror* is a client's copy of the drawing, which it builds from the lines that follow `watch`. A
+*mark* is a star or a pond.
 
 | Update | What a mirror does |
 |-|-|
@@ -142,6 +234,12 @@ An H or a TURN that begins with `@` is a heading on the page, so don't add HEADI
 `@90:50` goes 50 steps to the right, wherever a `move` puts its stretch. They're written that way once
 the stretch has run a `face`, so `forward 20 face 90 forward 50 turn 10` has a TURN of `@100`, and the
 strokes `0:20 @90:50`.
+
+### The picture
+Each stretch has a dot where it starts, and a label beside it. A label counts as a box that's 14 steps
+high, and 8 wide for each character. One that would overlap an earlier stretch's moves straight down,
+just far enough to clear them all. That width is an estimate, so wide letters can still run together,
+and a tall stack can run off the page.
 
 ## What's proved
 The proofs are about the answers that the server works out. These steps around them are only tested:
