@@ -242,22 +242,20 @@ just far enough to clear them all. That width is an estimate, so wide letters ca
 and a tall stack can run off the page.
 
 ## What's proved
-The proofs are about the answers that the server works out. These steps around them are only tested:
-- Reading a request's line, and passing it to the right code with the current drawing.
-- Turning an answer into a reply, an update or a picture, and sending it.
-- The table of sines, which decides where each heading leads, such as that 90 is to the right.
+The compiler proves each statement in this section for every input. They're about the answers that the
+server works out, and the steps around them are listed under "What's only tested". To check it all, run
+`stet prove --thorough` and then `stet test --thorough --scripts`.
 
 **Signing in**
 - A token of under 16 bytes signs nobody in, and a child only gets the name that goes with their token.
-  Reading those names and tokens from TOKENS is only tested.
 
 **Programs**
 - A program is refused as broken or overlong exactly when it breaks the rules under "Pen commands".
-  [src/meaning.stet](src/meaning.stet) has them in full. An error's column is only tested.
+  [src/meaning.stet](src/meaning.stet) has them in full.
 - Wherever a program starts, its line and its end are those of a turtle that obeys its commands one
   by one. So after `face N`, the pen points at heading N on the page, and is where it was.
-- A refused program changes nothing. A working one is taken, unless the drawing has no room for it,
-  or it's a stale trial. It can also be refused as `busy` or `unsaved`, which is only tested.
+- A refused program changes nothing. The drawing takes every working one that reaches it, unless it has
+  no room, or the program is a stale trial.
 
 **The drawing**
 - Each stretch begins exactly where the previous one ends, facing the same way. Its points are those
@@ -274,19 +272,17 @@ The proofs are about the answers that the server works out. These steps around t
   score, end, moves and marks that `try` told you, along the very line that you tried, and in place of
   the program that you had then. A trial is only stale if one of those would differ. Nothing else is
   promised, so other children's stretches may differ from your preview.
-- That your trial is your last working `try`, on this connection alone, is only tested.
 - `try`, `preview` and `aim` change neither what's saved nor the drawing that everyone sees.
-- No turn and stroke in range end nearer the star than `aim`'s, and ties go as described above.
-  Where `aim` starts from, which star it takes, and its ponds and `misses` are only tested.
+- Given a start and a star, no turn and stroke in range end nearer the star than `aim`'s, and ties go
+  as described above.
 
 **Saving**
 - An edit gets `ok` exactly when the store has confirmed that it's saved.
 - From what was saved, a restart traces the same drawing, or on another page the same stretches.
-  That the store brings back what was saved is only tested.
 
 **Every change to the saved data, even by code that's added later**
 - Each change is made in someone's name. It can only write that child's program, and only put a move
-  down to them. That your edits are made in your name is only tested.
+  down to them.
 - No stretch is removed or reordered, and the server's drawing has exactly the saved programs, order
   and movers. This assumes that only the server has ever written its data.
 
@@ -295,11 +291,10 @@ The proofs are about the answers that the server works out. These steps around t
   redraw, however many edits it missed.
 - Those updates tell it nothing that it already has. So a stretch that has only moved gets just a
   `move`, even if it has a `face`, and its hits if those changed. An unchanged one gets nothing.
-- A mirror's stars, ponds and score are only tested, and so is noticing that updates are due.
 
 **Labels**
-- No two labels' boxes overlap, and each only moves straight down, just far enough to clear the earlier
-  ones. Finding a label's usual place, counting its characters and writing it out are only tested.
+- Given each label's usual place and its number of characters, no two labels' boxes overlap, and each
+  only moves straight down, just far enough to clear the earlier ones.
 
 The proofs assume that the store's tables work as their authors say, and don't cover a request that
 panics, as one would if a number overflowed.
@@ -307,17 +302,41 @@ panics, as one would if a number overflowed.
 ## What's checked as it runs
 - The store refuses a change that writes another child's program, removes or reorders a stretch, or
   names the wrong mover, although it's proved that none does.
-- Overflow, and the depth of nested repeats. An edit that failed such a check wouldn't be saved.
+- Arithmetic is checked for overflow, and nested repeats for their depth. An edit that failed such a
+  check wouldn't be saved.
 
 ## What's only tested
-- The whole way from a request to a mirror. A script makes random edits and trials, spoils many of
-  them, and compares the replies, the updates and the mirrors with a reader and a turtle of its own.
-- That in a club that's accepted, each child can sign in and has a stretch of their own, and that a
-  slip between two pairs in TOKENS stops the server.
-- That no reply depends on what a token is, nor is one logged or saved.
-- That a crowd of waiting connections, a child's or a stranger's, keeps no other child out.
-- That a stretch outlasts a change of token and its child's being dropped, and that the last edit
-  from a child's connections wins.
-- The allowance of requests, slow watchers, and children who edit at once.
-- That a confirmed edit survives a crash, a power loss or a full disk.
-- The SVG, reading a page, and the largest drawing that the limits allow.
+Nothing in this section is proved. Each statement has held on the inputs that the tests try.
+
+**Starting and signing in**
+- The page and TOKENS are read as described, and a slip between two pairs stops the server.
+- In a club that's accepted, each child can sign in and has a stretch of their own.
+- No reply depends on what a token is, and no token is logged or saved.
+
+**Requests and replies**
+- A request's line is read, and passed to the right code with the current drawing. The answer is turned
+  into the right reply or update, and sent. A script checks the whole way from a request to a mirror, by
+  making random edits and trials, spoiling many, and comparing the results with a turtle of its own.
+- The table of sines sends each heading the right way, so that 90 is to the right.
+- The error for a broken program gives the right column.
+
+**Trials**
+- Your trial is your last working `try`, on this connection alone.
+- `aim` starts from the right place, takes the right star, and is right about ponds and `misses`.
+
+**Saving**
+- Your edits are made in your name, and the last one from any of your connections wins.
+- The store brings back what was saved, so a confirmed edit survives a crash, a power loss or a full
+  disk. An edit that's refused as `unsaved` changes nothing.
+- A stretch outlasts a change of token, and its child's being dropped from TOKENS.
+
+**Mirrors and pictures**
+- A mirror gets the right stars, ponds and score, and the server notices when updates are due.
+- The SVG shows the drawing. That includes finding each label's usual place, counting its characters
+  and writing it out.
+
+**Limits**
+- A request is refused as `busy` once its child has used up their allowance.
+- A crowd of waiting connections, a child's or a stranger's, keeps no other child out.
+- A slow watcher holds nobody up, and when children edit at once, every edit goes in.
+- The server handles the largest drawing that the limits allow.
