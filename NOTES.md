@@ -4,8 +4,8 @@
 1. My stretch begins exactly where the one before it ends, facing the same way.
 2. If my program is broken or too long, my last working stretch stays in place.
 3. A mirror that's updated in pieces shows just what a complete redraw would.
-4. Nobody else can change or clear my commands, the leader included, and nothing removes or reorders
-   a stretch.
+4. Nobody else can change my commands. Nothing removes or reorders a stretch, and nobody may clear
+   another's, the leader included.
 5. When someone else's edit moves my stretch, only its new position and heading are sent, and I see
    whose edit it was. Nothing is sent for a stretch that hasn't changed.
 6. A star or a pond counts as hit exactly when the line touches it.
