@@ -141,6 +141,13 @@ const full_reply: Text = "error full the drawing already has {drawing.max_stretc
 const no_trial_reply: Text = "error missing you have no trial, so try some commands first"
 
 fn draw(child: Child, edit trial: Trial?, source: Str) -> Text {
+  // The edit is of the program that was sent, and is held to no promise.
+  claim before state.State.draw(_, _, drawn, held_to) { drawn == source and held_to is none }
+
+  claim (result == "ok") == (saved_state.Database.change returned _)
+  claim if result == "ok" { state.State.draw returned _ }
+  claim if result == "ok" { trial is none } else { identical(trial, old trial) }
+
   save_edit(child, edit trial, source, promised: none)
 }
 
